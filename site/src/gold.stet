@@ -1,0 +1,103 @@
+// Where all the gold is: on the bowls' seams, or in the pot.
+import json { Json }
+import ./bowls { Bowl }
+import ./pulse { Rate, Spot }
+
+pub const all_dabs = 108
+
+pub data Dab { bowl: Bowl, spot: Spot }
+pub Dab is Json
+
+pub type Tool = brush | scraper
+
+// The brush puts one dab on a spot, and the scraper takes one off.
+pub data Move { tool: Tool, dab: Dab }
+
+pub type Gold { pub readonly pot: Size, pub readonly dabs: List<Dab> }
+  // No gold is ever made or lost.
+  claim @pot == all_dabs - @dabs.size
+  // Gold lies only on seams.
+  claim every dab in @dabs { is_on_a_seam(dab) }
+
+pub Gold is Json
+
+fn is_on_a_seam(dab: Dab) -> Bool { dab.bowl.spots().has(dab.spot) }
+
+// All the gold is in the pot.
+pub fn Gold.new() -> Gold { Gold { pot: all_dabs, dabs: [] } }
+
+// The bowls as their mender left them, with a dab on every fourth spot.
+pub fn Gold.as_mended() -> Gold {
+  var gold = Gold()
+  for bowl in Bowl.all {
+    for i, spot in bowl.spots() {
+      if i % 4 == 0 { gold.paint(Dab { bowl, spot }) }
+    }
+  }
+
+  gold
+}
+
+// How many dabs are heaped on one spot.
+pub fn Gold.heap(self, dab: Dab) -> Int { @dabs.count(it => it == dab) }
+
+// The spot of each dab that's on a bowl.
+pub fn Gold.on(self, bowl: Bowl) -> List<Spot> {
+  @dabs.filter(dab => dab.bowl == bowl).map(dab => dab.spot)
+}
+
+pub fn Gold.rate(self, bowl: Bowl) -> Rate {
+  claim if not @dabs.any(dab => dab.bowl == bowl) { result == 0 }
+
+  pulse.rate(@on(bowl))
+}
+
+pub fn Gold.heavy_side(self, bowl: Bowl) -> F64? { pulse.heavy_side(@on(bowl)) }
+
+fn Gold.paint(edit self, dab: Dab) -> ignorable Bool {
+  claim result == (old @pot > 0 and is_on_a_seam(dab))
+  claim if result { @pot == old @pot - 1 and @dabs == old @dabs + [dab] }
+  claim if not result { identical(self, old self) }
+
+  if @pot == 0 or not is_on_a_seam(dab) { return false }
+  @pot -= 1
+  @dabs.push(dab)
+  true
+}
+
+fn Gold.scrape(edit self, dab: Dab) -> Bool {
+  claim result == (old @dabs).has(dab)
+  claim if result {
+    @pot == old @pot + 1 and is_permutation(@dabs + [dab], old @dabs)
+  }
+
+  claim if not result { identical(self, old self) }
+
+  index = @dabs.find(dab) else return false
+  _ = @dabs.remove(index)
+  @pot += 1
+  true
+}
+
+// Returns false, and changes nothing, if there's no dab to paint with or to scrape off.
+pub fn Gold.make(edit self, move: Move) -> ignorable Bool {
+  match move.tool {
+    :brush => @paint(move.dab)
+    :scraper => @scrape(move.dab)
+  }
+}
+
+// The gold as a move would leave it.
+pub fn Gold.after(self, move: Move) -> Gold {
+  var gold = copy self
+  gold.make(move)
+  gold
+}
+
+pub fn Gold.scrape_bare(edit self, bowl: Bowl) {
+  claim @dabs == (old @dabs).filter(dab => dab.bowl != bowl)
+  claim @rate(bowl) == 0
+
+  @dabs.retain(dab => dab.bowl != bowl)
+  @pot = all_dabs - @dabs.size
+}
