@@ -1,0 +1,56 @@
+import ./pulse { Spot }
+import ./rhythms { Rhythm }
+
+// Takes suggestions until there are no more, and returns how many there were.
+fn follow(edit gold: Gold, bowl: Bowl, target: Rate) -> Int {
+  var count = 0
+  while advise(gold, bowl, target) is :make(move) {
+    expect gold.make(move)
+    count += 1
+  }
+
+  count
+}
+
+fn paint(bowl: Bowl, index: Int) -> Move {
+  Move { tool: :brush, dab: Dab { bowl, spot: bowl.spots()[index % bowl.spots().size] } }
+}
+
+test "suggestions reach every rhythm, from mended bowls or bare ones" {
+  rhythm = each(Rhythm.all)
+  var gold = each(Gold.as_mended(), Gold())
+  for bowl in Bowl.all { expect follow(edit gold, bowl, rhythm.target(bowl)) <= 15 }
+  expect rhythm.is_kept_by(gold)
+}
+
+test "there's gold enough to go through all six rhythms, in any order" (order: [u8; 6]) {
+  var gold = Gold.as_mended()
+  for rhythm in Rhythm.all.sorted_by(it => order[Int(it)]) {
+    for bowl in Bowl.all { _ = follow(edit gold, bowl, rhythm.target(bowl)) }
+    expect rhythm.is_kept_by(gold)
+  }
+}
+
+test "suggestions rescue any bowl, while the pot lasts" (
+  bowl: Bowl,
+  rhythm: Rhythm,
+  daubs: List<u8>,
+) {
+  var gold = Gold()
+  for index in daubs { gold.make(paint(bowl, index)) }
+  _ = follow(edit gold, bowl, rhythm.target(bowl))
+  expect advise(gold, bowl, rhythm.target(bowl)) == :in_time or gold.pot == 0
+}
+
+test "a bowl that's one dab too fast has it scraped off" {
+  gold = Gold().after(paint(:dusk, 0)).after(paint(:dusk, 0))
+  dab = Dab { bowl: :dusk, spot: Spot { bearing: 305, reach: 86 } }
+  expect advise(gold, :dusk, 120) == :make(Move { tool: :scraper, dab })
+  expect advise(gold, :dusk, 243) == :in_time
+}
+
+test "a bare bowl is stuck when the others have all the gold" {
+  var gold = Gold()
+  for _ in 0..108 { gold.make(paint(:dusk, 0)) }
+  expect advise(gold, :tide, 600) == :stuck
+}
