@@ -7,7 +7,7 @@ import ./pulse { Bearing, Reach, Spot }
 pub table Bowl | title: Str | metal: Str | pitch: F64 | fade: F64 {
   dusk         | "Dusk"     | "bronze"   | 220.0      | 7.0
   tide         | "Tide"     | "copper"   | 330.0      | 6.0
-  ember        | "Ember"    | "iron"     | 495.0      | 5.0
+  frost        | "Frost"    | "iron"     | 495.0      | 5.0
 }
 
 pub Bowl is Json
@@ -34,7 +34,7 @@ const tide_seams: List<Seam> = [
   seam("352/56 5/62 14/72"),
 ]
 
-const ember_seams: List<Seam> = [
+const frost_seams: List<Seam> = [
   seam("268/86 272/69 280/54 270/39 250/27 219/22 185/25 151/22 122/28 93/38 84/55 79/71 72/86"),
   seam("250/27 285/22 322/26 343/39 352/54 343/63 341/76 335/86"),
   seam("122/28 135/41 140/56 135/72 128/86"),
@@ -54,7 +54,7 @@ fn read_spot(text: Str) -> Spot {
 
 const dusk_spots = spots_along(dusk_seams)
 const tide_spots = spots_along(tide_seams)
-const ember_spots = spots_along(ember_seams)
+const frost_spots = spots_along(frost_seams)
 
 fn spots_along(seams: [Seam]) -> List<Spot> {
   var spots = List<Spot>()
@@ -69,7 +69,7 @@ pub fn Bowl.seams(self) -> [Seam] {
   match self {
     :dusk => dusk_seams
     :tide => tide_seams
-    :ember => ember_seams
+    :frost => frost_seams
   }
 }
 
@@ -78,7 +78,7 @@ pub fn Bowl.spots(self) -> [Spot] {
   match self {
     :dusk => dusk_spots
     :tide => tide_spots
-    :ember => ember_spots
+    :frost => frost_spots
   }
 }
 

@@ -5,7 +5,7 @@ import ./gold { Gold }
 import ./pulse { Rate }
 
 // Each bowl's column says how often it pulses in a bar.
-pub table Rhythm | title: Str | dusk: Size | tide: Size | ember: Size | bars_a_minute: Size {
+pub table Rhythm | title: Str | dusk: Size | tide: Size | frost: Size | bars_a_minute: Size {
   unison         | "Unison"   | 1          | 1          | 1           | 60
   steps          | "Steps"    | 1          | 2          | 3           | 30
   halves         | "Halves"   | 1          | 2          | 4           | 30
@@ -20,11 +20,11 @@ pub fn Rhythm.pulses_a_bar(self, bowl: Bowl) -> Size {
   match bowl {
     :dusk => @dusk
     :tide => @tide
-    :ember => @ember
+    :frost => @frost
   }
 }
 
-pub fn Rhythm.ratio(self) -> Text { "{@dusk} : {@tide} : {@ember}" }
+pub fn Rhythm.ratio(self) -> Text { "{@dusk} : {@tide} : {@frost}" }
 
 pub fn Rhythm.target(self, bowl: Bowl) -> Rate { 10 * @pulses_a_bar(bowl) * @bars_a_minute }
 

@@ -1,0 +1,4 @@
+// The player's work.
+import ./gold { Gold }
+
+pub var gold = Gold.as_mended()

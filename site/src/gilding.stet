@@ -1,0 +1,68 @@
+// The seams of a bowl, and the gold that's heaped on them.
+import random
+import ./bowls { Bowl, Seam }
+import ./gold { Dab, Gold }
+import ./perspective { Point, path, place, place_spot }
+
+// A seam whose last spot is at least this far out runs on to the rim.
+const outermost_reach = 86
+
+fn corners(seam: Seam) -> List<Point> {
+  var points = List<Point>()
+  for i, spot in seam.spots {
+    at_rim = place(F64(spot.bearing + 1), 1.02)
+    if i == 0 and spot.reach >= outermost_reach { points.push(at_rim) }
+    points.push(place_spot(spot))
+    if i > 0 and spot.reach >= outermost_reach { points.push(at_rim) }
+  }
+
+  points
+}
+
+// A crack wanders a little on its way from one corner to the next.
+fn crack(seam: Seam) -> Text {
+  var wander = random.new(7), points = List<Point>()
+  for corner in corners(seam) {
+    if points.last() is some(last) {
+      middle = Point { x: (last.x + corner.x) / 2.0, y: (last.y + corner.y) / 2.0 }
+      points.push(Point {
+        x: middle.x + 4.0 * wander.float() - 2.0,
+        y: middle.y + 4.0 * wander.float() - 2.0,
+      })
+    }
+
+    points.push(corner)
+  }
+
+  path(points)
+}
+
+// A heap grows as a drop would, by its volume.
+pub fn heap_radius(dabs: Int) -> F64 { 5.2 * F64(dabs).cbrt() }
+
+pub view Gilding(bowl: Bowl, gold: Gold) {
+  live cracks = bowl.seams().map(crack).join(" ")
+
+  <radialGradient id="gold-{Int(bowl)}" cx="0.36" cy="0.3" r="0.75">
+    <stop offset="0" stop-color="#fffbe0"/>
+    <stop offset="0.35" stop-color="#f7cd5c"/>
+    <stop offset="1" stop-color="#a26a12"/>
+  </radialGradient>
+  <path class="seam-shadow" d={@cracks}/>
+  <path class="seam" d={@cracks}/>
+  for i, spot in bowl.spots() key i {
+    point = place_spot(spot)
+    dabs = gold.heap(Dab { bowl, spot })
+    if dabs == 0 {
+      <circle class="empty-spot" cx={point.x} cy={point.y} r="2"/>
+    } else {
+      <circle
+        class="heap"
+        cx={point.x.round_to(1)}
+        cy={point.y.round_to(1)}
+        r={heap_radius(dabs).round_to(1)}
+        fill="url(#gold-{Int(bowl)})"
+      />
+    }
+  }
+}
