@@ -1,0 +1,70 @@
+// Turns the bowls' motion into samples. No pulse is ever added to the sound: there are two steady
+// pitches, and the pulse is what they do to each other.
+import math { tau }
+import ./bowls { Bowl }
+import ./ringing { Chorus, Ring, Touch }
+
+// A bowl's overtones aren't whole multiples of its note, which is why it sounds like metal. Each
+// has a strength that lasts, and one that goes with the clang.
+table Partial | ratio: F64 | lasting: F64 | struck: F64 {
+  hum         | 1.0        | 1.0          | 0.0
+  ring        | 2.71       | 0.17         | 0.33
+  shimmer     | 5.15       | 0.025        | 0.17
+  edge        | 8.27       | 0.0          | 0.06
+}
+
+// This leaves room for all three bowls at their loudest.
+const volume = 0.25
+
+// How much of a sine and of a cosine at the high pitch make up both pitches, for the moment.
+data Blend { sine: F64 = 0.0, cosine: F64 = 0.0 }
+Blend is vector
+
+fn blend_of(ring: Ring, partial: Partial) -> Blend {
+  lag = tau * ring.pulses.floor_mod(1.0)
+  high = Blend { sine: ring.high_share }
+  low = Blend { sine: lag.cos(), cosine: -lag.sin() } * (1.0 - ring.high_share)
+  (high + low) * (volume * (ring.level * partial.lasting + ring.clang * partial.struck))
+}
+
+type Voice { bowl: Bowl, partial: Partial, angle: F64 = 0.0, blend: Blend = Blend {} }
+
+// Adds to a block of left and right samples. The blend slides to its new value, or it would click.
+fn Voice.add_to(edit self, edit block: [F32], goal: Blend, sample_rate: F64) {
+  if goal == Blend {} and @blend == goal { return }
+  frames = block.size / 2
+  slide = (goal - @blend) / F64(frames)
+  step = tau * @bowl.pitch * @partial.ratio / sample_rate
+  to_right = 0.3 + 0.2 * F64(Int(@bowl))
+  (left, right) = ((1.0 - to_right).sqrt(), to_right.sqrt())
+  var sine = @blend.sine, cosine = @blend.cosine
+  for frame in 0..frames {
+    sine += slide.sine
+    cosine += slide.cosine
+    @angle += step
+    sample = sine * @angle.sin() + cosine * @angle.cos()
+    block[2 * frame] += F32(sample * left)
+    block[2 * frame + 1] += F32(sample * right)
+  }
+
+  @angle = @angle.floor_mod(tau)
+  @blend = goal
+}
+
+pub type Synth { chorus: Chorus, sample_rate: F64, voices: List<Voice> }
+
+pub fn Synth.new(take chorus: Chorus, sample_rate: F64) -> Synth {
+  voices = Bowl.all.flat_map(bowl => Partial.all.map(partial => Voice { bowl, partial }))
+  Synth { chorus, sample_rate, voices }
+}
+
+pub fn Synth.feel(edit self, bowl: Bowl, touch: Touch) { @chorus.feel(bowl, touch) }
+
+// The block's samples alternate between left and right.
+pub fn Synth.fill(edit self, edit block: [F32]) {
+  block.fill(0.0)
+  @chorus.advance(F64(block.size / 2) / @sample_rate)
+  for edit voice in @voices {
+    voice.add_to(edit block, blend_of(@chorus.ring(voice.bowl), voice.partial), @sample_rate)
+  }
+}

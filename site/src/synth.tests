@@ -1,0 +1,98 @@
+// These listen to the samples themselves.
+import ./gold { Gold }
+import ./pulse
+
+const sample_rate = 16_000
+
+// The left channel.
+fn record(edit synth: Synth, seconds: Int) -> List<F64> {
+  var block = List.filled(256, F32(0.0)), samples = List<F64>()
+  for _ in 0..seconds * sample_rate / 128 {
+    synth.fill(edit block)
+    for frame in 0..128 { samples.push(F64(block[2 * frame])) }
+  }
+
+  samples
+}
+
+fn play(bowl: Bowl, touches: [Touch], seconds: Int) -> List<F64> {
+  var synth = Synth(Chorus(), F64(sample_rate))
+  for touch in touches { synth.feel(bowl, touch) }
+  record(edit synth, seconds)
+}
+
+// The loudness of each tenth of a second. The window tapers, so that the note itself doesn't ripple
+// through.
+fn loudness(samples: [F64]) -> List<F64> {
+  samples.chunks(sample_rate / 10).map(window => {
+    var energy = 0.0
+    for i, sample in window {
+      energy += (sample * (1.0 - (tau * F64(i) / F64(window.size)).cos())).powi(2)
+    }
+
+    (energy / F64(window.size)).sqrt()
+  })
+}
+
+// How often the sound gets quieter and then louder again.
+fn count_pulses(samples: [F64]) -> Int {
+  var dips = 0, is_falling = false, last = 0.0
+  for level in loudness(samples) {
+    if is_falling and level > last { dips += 1 }
+    is_falling = level < last
+    last = level
+  }
+
+  dips
+}
+
+fn strength_at(samples: [F64], hertz: F64) -> F64 {
+  var x = 0.0, y = 0.0
+  for i, sample in samples {
+    angle = tau * (hertz * F64(i) / F64(sample_rate)).floor_mod(1.0)
+    x += sample * angle.cos()
+    y += sample * angle.sin()
+  }
+
+  x.hypot(y) / F64(samples.size)
+}
+
+test "a bowl is heard to pulse at its rate, whether it's struck or rubbed" {
+  bowl = each(Bowl.all)
+  touch = each(Touch.strike(1.0, 0.5), Touch.rub(0.8))
+  expect count_pulses(play(bowl, [:retune(480), touch], 5)) == 4
+  expect count_pulses(play(bowl, [:retune(1200), touch], 5)) == 10
+}
+
+test "the sound has the two pitches that the page names" {
+  samples = play(:dusk, [:retune(1200), :rub(0.8)], 8)[4 * sample_rate..]
+  expect strength_at(samples, 220.0) > 0.03 and strength_at(samples, 218.0) > 0.03
+  expect strength_at(samples, 219.0) < 0.001 and strength_at(samples, 222.0) < 0.001
+}
+
+test "an even bowl sounds, and never pulses" {
+  samples = play(each(Bowl.all), [:retune(0), each(Touch.strike(1.0, 0.5), Touch.rub(0.8))], 4)
+  expect count_pulses(samples) == 0 and loudness(samples)[20] > 0.05
+}
+
+test "a strike on a still point has no pulse, and one between them has" {
+  bowl = each(Bowl.all)
+  gold = Gold.as_mended()
+  side = gold.heavy_side(bowl) else panic("a mended bowl pulses")
+  still = pulse.still_points(side)[each(0, 5)]
+  tuning = Touch.retune(gold.rate(bowl))
+  expect count_pulses(play(bowl, [tuning, :strike(1.0, pulse.high_share(side, still))], 4)) == 0
+  expect count_pulses(play(bowl, [tuning, :strike(1.0, pulse.high_share(side, still + 20.0))], 4))
+    > 0
+}
+
+test "the bowls are silent until they're touched, and never clip" {
+  var synth = Synth(Chorus(), F64(sample_rate))
+  expect record(edit synth, 1).all(sample => sample == 0.0)
+  for bowl in Bowl.all {
+    synth.feel(bowl, :strike(1.0, 0.5))
+    synth.feel(bowl, :rub(1.0))
+  }
+
+  expect record(edit synth, 2).all(sample => sample.abs() < 1.0)
+}
