@@ -19,3 +19,4 @@ h1 { font-size: 1.9rem; color: var(--gold); }
 .frost { --metal: #4b4d68; --metal-light: #bcbfe2; --metal-dark: #0c0c15; --tint: #bdbff5; }
 
 .stations { display: grid; grid-template-columns: repeat(3, 1fr); gap: 1rem; }
+main > header { display: flex; flex-wrap: wrap; gap: 0.6rem 1.5rem; align-items: center; justify-content: space-between; }

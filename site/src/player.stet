@@ -1,0 +1,77 @@
+// What the player does to make the bowls sound, and how they're ringing now.
+import ./bench
+import ./bowls { Bowl }
+import ./pulse
+import ./ringing { Chorus, Touch }
+import ./speaker
+
+const full_force = 1.0
+const steady_rub = 0.75
+
+pub var chorus = Chorus()
+var last_moved = Clock.monotonic()
+
+// A hidden tab has no frames but still has sound, so the whole gap counts.
+fn catch_up() {
+  now = Clock.monotonic()
+  @chorus.advance((now - @last_moved).float_seconds())
+  @last_moved = now
+}
+
+task animate {
+  run while @chorus.is_sounding()
+
+  loop {
+    _ = await Window.next_frame()
+    catch_up()
+  }
+}
+
+task follow_the_gold {
+  restart on bench.gold
+
+  for bowl in Bowl.all { feel(bowl, :retune(bench.gold.rate(bowl))) }
+}
+
+fn feel(bowl: Bowl, touch: Touch) {
+  catch_up()
+  @chorus.feel(bowl, touch)
+  speaker.send(bowl, touch)
+}
+
+fn sound(bowl: Bowl, touch: Touch) {
+  speaker.wake()
+  feel(bowl, touch)
+}
+
+pub fn strike_at(bowl: Bowl, bearing: F64) {
+  share = bench.gold.heavy_side(bowl).map(side => pulse.high_share(side, bearing)) else 1.0
+  sound(bowl, :strike(full_force, share))
+}
+
+// Strikes halfway between two still points, where the pulse is deepest.
+pub fn strike(bowl: Bowl) {
+  strike_at(bowl, (bench.gold.heavy_side(bowl) else 0.0) + 22.5)
+}
+
+pub fn strike_still_point(bowl: Bowl) { strike_at(bowl, bench.gold.heavy_side(bowl) else 0.0) }
+
+pub fn rub(bowl: Bowl, strength: F64 = steady_rub) { sound(bowl, :rub(strength)) }
+pub fn lift_stick(bowl: Bowl) { feel(bowl, :rub(0.0)) }
+pub fn is_rubbed(bowl: Bowl) -> Bool { @chorus.ring(bowl).rubbing > 0.0 }
+
+pub fn toggle_rubbing(bowl: Bowl) {
+  if is_rubbed(bowl) { lift_stick(bowl) } else { rub(bowl) }
+}
+
+// The strike starts their pulses together, and the rubbing keeps them going.
+pub fn play_together() {
+  for bowl in Bowl.all {
+    strike(bowl)
+    rub(bowl)
+  }
+}
+
+pub fn hush() {
+  for bowl in Bowl.all { feel(bowl, :hush) }
+}

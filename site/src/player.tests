@@ -1,0 +1,49 @@
+import test_tabs { BrowserTab, css, open_tab, wait }
+
+with test_tabs
+
+fn captions(tab: BrowserTab) -> List<Text> { tab.texts(css(".caption")) }
+
+test "a struck bowl pulses, and dies away" {
+  tab = open_tab("/")
+  tab.set_frame_rate(4)
+  expect captions(tab).is_empty() and tab.is_disabled("Hush")
+  tab.click("Strike Tide")
+  wait(10s)
+  expect tab.texts(css(".tide .caption")) == ["Two pitches, beating"] and captions(tab).size == 1
+  wait(30s)
+  expect captions(tab).is_empty() and tab.is_disabled("Hush")
+  expect tab.count(css("[role=alert]")) == 0
+}
+
+test "a still point has no pulse, even on a bowl that was being rubbed" {
+  tab = open_tab("/")
+  tab.click("Rub Dusk")
+  wait(1s)
+  tab.click("Strike a still point of Dusk")
+  wait(1s)
+  expect captions(tab) == ["A still point: one pitch, no pulse"]
+  expect tab.attribute("Rub Dusk", "aria-pressed") == "false"
+}
+
+test "rubbed bowls sing until they're let go or hushed" {
+  tab = open_tab("/")
+  tab.set_frame_rate(4)
+  tab.click("Play all three")
+  tab.click("Rub Frost")
+  wait(1m)
+  expect captions(tab) == ["Singing", "Singing"]
+  tab.click("Hush")
+  wait(1s)
+  expect captions(tab).is_empty()
+}
+
+test "a bowl dies away while the tab is hidden" {
+  tab = open_tab("/")
+  tab.click("Strike Dusk")
+  tab.hide()
+  wait(1m)
+  tab.show()
+  wait(100ms)
+  expect captions(tab).is_empty()
+}

@@ -1,0 +1,49 @@
+// Runs the synthesizer on the browser's audio thread, and passes it each touch.
+import browser
+import sound
+import ./bowls { Bowl }
+import ./ringing { Chorus, Touch }
+import ./synth { Synth }
+
+// A browser allows sound only after a click or a key press, so this waits for the first of those.
+var context: AudioContext? = none
+var unheard: List<(Bowl, Touch)> = []
+
+pub var is_unavailable = false
+
+pub fn send(bowl: Bowl, touch: Touch) {
+  if not @is_unavailable { @unheard.push((bowl, touch)) }
+}
+
+pub action wake() {
+  overlap if running
+
+  if not window.supports("AudioContext") { @is_unavailable = true }
+  if @is_unavailable { return }
+  if @context is none { @context = AudioContext() }
+  audio = @context else return
+  await audio.resume() catch _ { @is_unavailable = true }
+}
+
+task play {
+  run while @context is not none
+
+  audio = @context else return
+  sample_rate = F64(audio.sample_rate)
+  var (node, kept) = await sound.keep(
+    audio,
+    () => Synth(Chorus(), sample_rate),
+    Synth.fill,
+    channels: 2,
+  ) else {
+    @is_unavailable = true
+    return
+  }
+
+  node.connect(audio.destination)
+  loop {
+    await until not @unheard.is_empty()
+    touches = replace(edit @unheard, [])
+    await kept.run((edit it) => for (bowl, touch) in touches { it.feel(bowl, touch) })
+  }
+}
