@@ -1,11 +1,13 @@
 import icons { Icon }
+import widgets/toasts
 import ./bowls { Bowl }
 import ./player
+import ./pot { Pot }
 import ./speaker
 import ./station { Station }
 
 view Page() {
-  <main class="dark">
+  <main class="dark" on.pointerup={speaker.resume()} on.keyup={speaker.resume()}>
     <header>
       <hgroup>
         <h1>"Bowls Mended With Gold"</h1>
@@ -27,5 +29,7 @@ view Page() {
     <div class="stations">
       for bowl in Bowl.all { <Station bowl={bowl}/> }
     </div>
+    <div class="workbench"><Pot/></div>
+    <toasts.ToastList/>
   </main>
 }

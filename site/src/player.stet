@@ -1,11 +1,13 @@
 // What the player does to make the bowls sound, and how they're ringing now.
 import ./bench
 import ./bowls { Bowl }
+import ./gold { Move }
 import ./pulse
 import ./ringing { Chorus, Touch }
 import ./speaker
 
-const full_force = 1.0
+const full_force = 0.9
+const light_tap = 0.45
 const steady_rub = 0.75
 
 pub var chorus = Chorus()
@@ -40,7 +42,7 @@ fn feel(bowl: Bowl, touch: Touch) {
 }
 
 fn sound(bowl: Bowl, touch: Touch) {
-  speaker.wake()
+  speaker.switch_on()
   feel(bowl, touch)
 }
 
@@ -62,6 +64,23 @@ pub fn is_rubbed(bowl: Bowl) -> Bool { @chorus.ring(bowl).rubbing > 0.0 }
 
 pub fn toggle_rubbing(bowl: Bowl) {
   if is_rubbed(bowl) { lift_stick(bowl) } else { rub(bowl) }
+}
+
+// A hand rubs only for as long as it keeps moving, so each of its moves calls this again.
+pub action rub_briefly(bowl: Bowl, strength: F64) {
+  restart if running for bowl
+
+  rub(bowl, strength: strength)
+  await sleep(250ms)
+  lift_stick(bowl)
+}
+
+// Paints or scrapes a dab, and taps the bowl so that its new pulse is heard. Returns false if the
+// move can't be made.
+pub fn gild(move: Move) -> Bool {
+  if not bench.make(move) { return false }
+  if not is_rubbed(move.dab.bowl) { sound(move.dab.bowl, :strike(light_tap, 0.5)) }
+  true
 }
 
 // The strike starts their pulses together, and the rubbing keeps them going.

@@ -1,8 +1,7 @@
-import test_tabs { BrowserTab, css, open_tab, wait }
+import test_tabs { css, open_tab, wait }
+import ./helpers { captions }
 
 with test_tabs
-
-fn captions(tab: BrowserTab) -> List<Text> { tab.texts(css(".caption")) }
 
 test "a struck bowl pulses, and dies away" {
   tab = open_tab("/")

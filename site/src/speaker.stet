@@ -15,14 +15,20 @@ pub fn send(bowl: Bowl, touch: Touch) {
   if not @is_unavailable { @unheard.push((bowl, touch)) }
 }
 
-pub action wake() {
-  overlap if running
+pub fn switch_on() {
+  if @context is not none { return }
+  if window.supports("AudioContext") { @context = AudioContext() } else { @is_unavailable = true }
+}
 
-  if not window.supports("AudioContext") { @is_unavailable = true }
-  if @is_unavailable { return }
-  if @context is none { @context = AudioContext() }
+// A finger allows sound only once it lifts, and a phone may take the sound away for a call. So the
+// page calls this at the end of every press.
+pub action resume() {
+  restart if running
+
   audio = @context else return
-  await audio.resume() catch _ { @is_unavailable = true }
+  if audio.state != :running {
+    await audio.resume() catch _ {}
+  }
 }
 
 task play {

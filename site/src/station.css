@@ -8,8 +8,5 @@ h2 { font-size: 1.35rem; color: var(--tint); }
 p { margin: 0; color: var(--muted-foreground); font-size: 0.85rem; font-variant-numeric: tabular-nums; }
 .rate strong { font: 1.5rem/1 var(--font-heading); font-variant-numeric: lining-nums tabular-nums; color: var(--foreground); }
 
-.caption { position: absolute; inset: auto 0 2%; width: fit-content; margin: 0 auto; padding: 0.1rem 0.7rem; border-radius: 1rem; color: var(--foreground); background: #0e0c0bcc; pointer-events: none; }
-.caption:empty { display: none; }
-
 .buttons { display: flex; flex-wrap: wrap; gap: 0.35rem; justify-content: center; }
 .buttons [aria-pressed="true"] { color: var(--metal-dark); background: var(--tint); }

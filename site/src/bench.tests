@@ -1,0 +1,54 @@
+import test_tabs { css, open_tab, wait }
+import ./helpers { captions, outer_spot, pot, press, rates, second_spot }
+
+with test_tabs
+
+test "a bowl that's scraped bare stops pulsing, even while it sings" {
+  tab = open_tab("/")
+  tab.click("Rub Tide")
+  wait(1s)
+  tab.click("Scrape Tide bare")
+  expect rates(tab) == ["37.2", "0.0", "21.0"] and pot(tab) == 93
+  expect captions(tab) == ["An even bowl: no pulse anywhere"]
+  expect tab.texts(css(".tide .pitches")) == ["copper, 330.00 Hz alone"]
+  expect tab.is_disabled("Scrape Tide bare")
+}
+
+test "Undo takes back each change in turn, even starting over" {
+  tab = open_tab("/")
+  expect tab.is_disabled("Undo") and tab.is_disabled("Start over")
+  press(tab, outer_spot)
+  tab.click("Scrape Frost bare")
+  tab.click("Start over")
+  expect rates(tab) == ["37.2", "18.0", "21.0"] and pot(tab) == 86
+  tab.click("Undo")
+  expect rates(tab) == ["48.5", "18.0", "0.0"] and pot(tab) == 93
+  tab.click("Undo")
+  tab.click("Undo")
+  expect rates(tab) == ["37.2", "18.0", "21.0"] and tab.is_disabled("Undo")
+}
+
+test "two tabs share one pot, which outlasts a reload" {
+  first = open_tab("/")
+  second = open_tab("/")
+  press(first, outer_spot)
+  press(second, second_spot)
+  expect pot(first) == 84 and pot(second) == 84 and first.is_disabled("Undo")
+  first.reload()
+  expect rates(first)[0] == "55.2"
+}
+
+test "saved gold that doesn't add up is set aside" {
+  tab = open_tab("/")
+  tab.store(:local, "work", `{"gold":{"pot":500,"dabs":[]}}`)
+  tab.reload()
+  expect pot(tab) == 86
+}
+
+test "the bowls can still be painted when nothing can be saved" {
+  tab = open_tab("/")
+  tab.set_storage_full(true)
+  press(tab, outer_spot)
+  press(tab, second_spot)
+  expect rates(tab)[0] == "55.2"
+}

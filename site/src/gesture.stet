@@ -1,0 +1,73 @@
+// What a pointer means when it's over a bowl.
+import ./bowls { Bowl }
+import ./perspective { Point, place_spot, rim_x, rim_y }
+import ./pulse { Spot }
+
+pub type Aim = seam(Spot) | metal(bearing: F64) | nothing
+
+// These are radii, where the rim is at 1. The outer one takes in the bowl's belly.
+const inside_the_lip = 0.95
+const beyond_the_bowl = 1.4
+const too_deep_to_rub = 0.6
+
+// These are distances in the picture. A stroke has to pass closer to a spot than a press does, so
+// that an unsteady press doesn't paint two.
+const press_range = 17.0
+const stroke_range = 7.0
+
+fn radius(point: Point) -> F64 { (point.x / rim_x).hypot(point.y / rim_y) }
+
+fn bearing(point: Point) -> F64 {
+  (point.x / rim_x).atan2(-point.y / rim_y).to_degrees().floor_mod(360.0)
+}
+
+fn spot_within(range: F64, bowl: Bowl, point: Point) -> Spot? {
+  spot = try bowl.spots().min_by(it => place_spot(it).distance_to(point))
+  if place_spot(spot).distance_to(point) <= range { spot } else { none }
+}
+
+pub fn aim_at(bowl: Bowl, point: Point) -> Aim {
+  if radius(point) > beyond_the_bowl { return :nothing }
+  if radius(point) < inside_the_lip and spot_within(press_range, bowl, point) is some(spot) {
+    return :seam(spot)
+  }
+
+  :metal(bearing(point))
+}
+
+// A drag along the seams, which touches each spot once.
+pub type Stroke { bowl: Bowl, touched: List<Spot> }
+
+pub fn Stroke.new(bowl: Bowl, first: Spot) -> Stroke { Stroke { bowl, touched: [first] } }
+
+// Returns the spot that the stroke has just reached, if it has.
+pub fn Stroke.move_to(edit self, point: Point) -> Spot? {
+  spot = try spot_within(stroke_range, @bowl, point)
+  if @touched.has(spot) { return none }
+  @touched.push(spot)
+  spot
+}
+
+// A drag round the rim. Times are in milliseconds.
+pub type Circling { bearing: F64, time: F64, has_left_start: Bool = false }
+
+// A strike that slips by fewer degrees than this is still only a strike.
+const slip = 15.0
+
+// In degrees a second.
+const full_speed = 270.0
+const lightest_rub = 0.4
+
+pub fn Circling.new(point: Point, time: F64) -> Circling {
+  Circling { bearing: bearing(point), time }
+}
+
+// Returns how strongly this move rubs the bowl, if it does.
+pub fn Circling.move_to(edit self, point: Point, time: F64) -> F64? {
+  if not (too_deep_to_rub <= radius(point) <= beyond_the_bowl) { return none }
+  degrees = ((bearing(point) - @bearing + 180.0).floor_mod(360.0) - 180.0).abs()
+  if not @has_left_start and degrees < slip { return none }
+  speed = 1000.0 * degrees / max(time - @time, 1.0)
+  self = Circling { bearing: bearing(point), time, has_left_start: true }
+  (speed / full_speed).clamp(lightest_rub, 1.0)
+}

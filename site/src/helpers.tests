@@ -1,0 +1,48 @@
+// Steps and questions that the page tests share.
+import json
+import test_tabs { BrowserTab, css }
+import ./bowls { Bowl }
+import ./gold { Dab, Gold, Move }
+
+pub const dusk = "Dusk bowl"
+
+// Places in Dusk's picture: the first three spots of its first seam, from the rim inward. Only the
+// first starts with a dab.
+pub const outer_spot = (-107.1, -48.0)
+pub const second_spot = (-92.5, -27.1)
+pub const third_spot = (-81.7, -5.8)
+
+pub fn point(tab: BrowserTab, place: (F64, F64)) { tab.point_at(dusk, place.0, place.1) }
+
+pub fn press(tab: BrowserTab, place: (F64, F64)) {
+  point(tab, place)
+  tab.pointer_down()
+  tab.pointer_up()
+}
+
+pub fn rates(tab: BrowserTab) -> List<Text> { tab.texts(css(".rate strong")) }
+
+pub fn captions(tab: BrowserTab) -> List<Text> {
+  tab.texts(css(".caption")).filter(text => not text.is_empty())
+}
+
+// The number of dabs in the pot, which has to be the number that's drawn there too.
+pub fn pot(tab: BrowserTab) -> Int {
+  beads = tab.count(css(".bead"))
+  expect tab.texts(css(".count")) == ["{beads} of 108 dabs in the pot"]
+  beads
+}
+
+pub fn heaped_on_dusk(dabs: Int) -> Gold {
+  var gold = Gold()
+  for _ in 0..dabs {
+    gold.make(Move { tool: :brush, dab: Dab { bowl: :dusk, spot: Bowl.dusk.spots()[0] } })
+  }
+
+  gold
+}
+
+// Saves gold, as another tab would.
+pub fn keep_gold(tab: BrowserTab, gold: Gold) {
+  tab.store(:local, "work", "\{\"gold\":{json.encode(gold)}}")
+}

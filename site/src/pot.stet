@@ -1,0 +1,53 @@
+// The pot of gold, and the tools that go with it.
+import icons { Icon }
+import ./bench
+import ./gold { Gold, all_dabs }
+
+// Dabs that are each this many degrees from the last pack like the seeds of a sunflower.
+const golden_angle = 137.508
+
+pub view Pot() {
+  <section class="pot" aria-label="Gold">
+    <Dish dabs={bench.gold.pot}/>
+    <div class="tools">
+      <p class="count"><strong>{bench.gold.pot}</strong>" of {all_dabs} dabs in the pot"</p>
+      <div class="segmented" role="group" aria-label="Tool">
+        <button aria-pressed={bench.tool == :brush} on.click={bench.pick_up(:brush)}>
+          <Icon name={icons.brush}/>"Paint"
+        </button>
+        <button aria-pressed={bench.tool == :scraper} on.click={bench.pick_up(:scraper)}>
+          <Icon name={icons.eraser}/>"Scrape"
+        </button>
+      </div>
+      <div>
+        <button class="ghost small" disabled={not bench.can_undo} on.click={bench.undo_last()}>
+          "Undo"
+        </button>
+        <button
+          class="ghost small"
+          disabled={bench.gold == Gold.as_mended()}
+          on.click={bench.start_over()}
+        >
+          "Start over"
+        </button>
+      </div>
+    </div>
+  </section>
+}
+
+view Dish(dabs: Int) {
+  <svg viewBox="-50 -50 100 100" aria-hidden="true">
+    <circle class="dish" r="47"/>
+    for i in 0..dabs {
+      angle = (golden_angle * F64(i)).to_radians()
+      radius = 3.75 * (F64(i) + 0.5).sqrt()
+      <circle
+        class="bead"
+        cx={radius * angle.cos()}
+        cy={radius * angle.sin()}
+        r="3"
+        fill="url(#gold-0)"
+      />
+    }
+  </svg>
+}

@@ -1,0 +1,136 @@
+// The layer of a bowl's picture that the pointer and the keyboard work on.
+import widgets/toasts
+import ./bench
+import ./bowls { Bowl }
+import ./captions { aim_in_words, sound_in_words }
+import ./gesture { Aim, Circling, Stroke, aim_at }
+import ./gilding { Gilding, heap_radius }
+import ./gold { Dab, Move, Tool }
+import ./perspective { Point, place, place_spot, view_box }
+import ./player
+import ./pulse { Spot }
+
+type Drag = painting(Tool, Stroke) | rubbing(Circling)
+
+const right_button = 2
+
+fn point_of(event: PointerEvent) -> Point {
+  scale = perspective.width / event.width
+  Point { x: perspective.left + event.x * scale, y: perspective.top + event.y * scale }
+}
+
+pub view Surface(bowl: Bowl) {
+  var aim = Aim.nothing
+  var drag: Drag? = none
+
+  // One pointer works on a bowl at a time. Other fingers are free for the other bowls.
+  var pointer = 0
+
+  fn use_tool(tool: Tool, spot: Spot) {
+    if player.gild(Move { tool, dab: Dab { bowl, spot } }) { return }
+    toasts.show(match tool {
+      :brush => "The pot is empty. Scrape some gold off to use it again."
+      :scraper => "There's no dab there to scrape off."
+    })
+  }
+
+  fn press(event: PointerEvent) {
+    if @drag is not none and event.id != @pointer { return }
+    @pointer = event.id
+    @aim = aim_at(bowl, point_of(event))
+    if @aim is :seam(spot) {
+      tool = if event.button == right_button { Tool.scraper } else { bench.tool }
+      use_tool(tool, spot)
+      @drag = :painting(tool, Stroke(bowl, spot))
+    } else {
+      if @aim is :metal(bearing) { player.strike_at(bowl, bearing) }
+      @drag = :rubbing(Circling(point_of(event), event.time_stamp))
+    }
+  }
+
+  fn follow(event: PointerEvent) {
+    if @drag is not none and event.id != @pointer { return }
+    point = point_of(event)
+    @aim = aim_at(bowl, point)
+    if edit @drag is some(:painting(tool, stroke)) and stroke.move_to(point) is some(spot) {
+      _ = player.gild(Move { tool, dab: Dab { bowl, spot } })
+    }
+
+    if edit @drag is some(:rubbing(circling))
+        and circling.move_to(point, event.time_stamp) is some(strength) {
+      player.rub_briefly(bowl, strength)
+    }
+  }
+
+  fn release(event: PointerEvent) {
+    if event.id == @pointer { @drag = none }
+  }
+
+  fn step_along_seams(steps: Int) {
+    spots = bowl.spots()
+    next = if @aim is :seam(spot) and spots.find(spot) is some(index) { index + steps } else { 0 }
+    @aim = :seam(spots[next.floor_mod(spots.size)])
+  }
+
+  fn press_key(event: KeyEvent) {
+    match (event.key, @aim) {
+      ("ArrowRight" | "ArrowDown", _) => step_along_seams(1)
+      ("ArrowLeft" | "ArrowUp", _) => step_along_seams(-1)
+      ("Enter" | " ", :seam(spot)) => use_tool(bench.tool, spot)
+      ("Enter" | " ", _) => player.strike(bowl)
+      ("Backspace" | "Delete", :seam(spot)) => use_tool(:scraper, spot)
+      else => return
+    }
+
+    event.prevent_default()
+  }
+
+  <svg
+    class="layer surface"
+    class.aimed={@aim != :nothing}
+    viewBox={view_box}
+    role="application"
+    aria-label="{bowl.title} bowl"
+    aria-description="The arrow keys move along the seams, and Enter paints or scrapes."
+    tabindex="0"
+    on.pointerdown={press(event)}
+    on.pointermove={follow(event)}
+    on.pointerup={release(event)}
+    on.pointercancel={release(event)}
+    on.pointerleave={@aim = :nothing}
+    on.blur={@aim = :nothing}
+    on.contextmenu={event.prevent_default()}
+    on.keydown={press_key(event)}
+  >
+    <Gilding bowl={bowl} gold={bench.gold}/>
+    <Cursor bowl={bowl} aim={@aim}/>
+  </svg>
+  <Caption bowl={bowl} aim={@aim}/>
+}
+
+view Cursor(bowl: Bowl, aim: Aim) {
+  match aim {
+    :seam(spot) => {
+      point = place_spot(spot)
+      radius = heap_radius(bench.gold.heap(Dab { bowl, spot }) + 1) + 3.0
+      <circle class="cursor {bench.tool.name}" cx={point.x} cy={point.y} r={radius}/>
+    }
+    :metal(bearing) => {
+      tip = place(bearing, 1.07)
+      <g class="mallet" transform="translate({tip.x} {tip.y}) rotate({bearing + 25.0})">
+        <rect x="-2.5" y="-44" width="5" height="40" rx="2.5"/>
+        <circle r="8.5"/>
+      </g>
+    }
+    :nothing => {}
+  }
+}
+
+view Caption(bowl: Bowl, aim: Aim) {
+  live sound = sound_in_words(player.chorus.ring(bowl))
+  live prospect = aim_in_words(bench.gold, bowl, aim, bench.tool)
+
+  <p class="caption" role="status">
+    if aim is :seam(_) or @sound.is_empty() { {@prospect} } else { {@sound} }
+  </p>
+}

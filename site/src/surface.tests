@@ -1,0 +1,101 @@
+// The rates here were worked out apart from the page, by the textbook formula.
+import test_tabs { css, open_tab, wait }
+import ./helpers {
+  captions, dusk, heaped_on_dusk, keep_gold, outer_spot, point, pot, rates, second_spot, third_spot,
+}
+
+with test_tabs
+
+test "a dab does what the caption said it would, and scraping it off returns it to the pot" {
+  tab = open_tab("/")
+  point(tab, second_spot)
+  expect captions(tab) == ["A dab here: 37.2 → 43.9"]
+  helpers.press(tab, second_spot)
+  expect rates(tab) == ["43.9", "18.0", "21.0"] and pot(tab) == 85
+  expect tab.count(css(".dusk .heap")) == 8
+
+  tab.click("Scrape")
+  point(tab, second_spot)
+  expect captions(tab).has("Scrape here: 43.9 → 37.2")
+  helpers.press(tab, second_spot)
+  expect rates(tab)[0] == "37.2" and pot(tab) == 86 and tab.count(css(".dusk .heap")) == 7
+
+  helpers.press(tab, second_spot)
+  expect tab.is_visible("There's no dab there to scrape off.") and pot(tab) == 86
+}
+
+test "the right button scrapes, whichever tool is in hand" {
+  tab = open_tab("/")
+  point(tab, outer_spot)
+  tab.right_click(dusk)
+  expect rates(tab)[0] == "26.6" and pot(tab) == 87
+}
+
+test "a stroke paints each spot once, and stops when the button is let go" {
+  tab = open_tab("/")
+  point(tab, outer_spot)
+  tab.pointer_down()
+  for place in [second_spot, outer_spot, second_spot] { point(tab, place) }
+  tab.pointer_up()
+  point(tab, third_spot)
+  expect rates(tab)[0] == "55.2" and pot(tab) == 84
+}
+
+test "the rim's still points have no pulse, and the places between them have" {
+  tab = open_tab("/")
+  point(tab, (93.6, -88.3))
+  expect captions(tab) == ["Strike here for a faint pulse"]
+  point(tab, (119.3, -69.4))
+  expect captions(tab) == ["Strike here for a deep pulse"]
+  helpers.press(tab, (119.3, -69.4))
+  expect captions(tab) == ["Two pitches, beating"]
+  helpers.press(tab, (146.3, -30.5))
+  expect captions(tab) == ["A still point: one pitch, no pulse"] and pot(tab) == 86
+}
+
+test "a drag round the rim rubs the bowl for as long as it moves" {
+  tab = open_tab("/")
+  point(tab, (152.0, 0.0))
+  tab.pointer_down()
+  for place in [(97.7, 85.8), (0.0, 112.0), outer_spot] {
+    wait(200ms)
+    point(tab, place)
+    expect tab.attribute("Rub Dusk", "aria-pressed") == "true"
+  }
+
+  wait(300ms)
+  expect tab.attribute("Rub Dusk", "aria-pressed") == "false" and pot(tab) == 86
+}
+
+test "two fingers paint two bowls at once, and an interrupted stroke ends" {
+  tab = open_tab("/")
+  tab.finger_down(dusk, outer_spot.0, outer_spot.1)
+  tab.finger_down("Tide bowl", -40.4, -84.3, finger: 2)
+  tab.finger_down(dusk, third_spot.0, third_spot.1, finger: 3)
+  tab.finger_move(dusk, second_spot.0, second_spot.1)
+  tab.cancel_touch()
+  expect rates(tab) == ["55.2", "29.9", "21.0"]
+  point(tab, third_spot)
+  expect pot(tab) == 83
+  helpers.press(tab, third_spot)
+  expect rates(tab)[0] == "58.2"
+}
+
+test "the keyboard paints and scrapes" {
+  tab = open_tab("/")
+  tab.press_in(dusk, "right")
+  tab.press("right")
+  tab.press("enter")
+  expect rates(tab)[0] == "43.9"
+  for key in ["delete", "left", "delete"] { tab.press(key) }
+  expect rates(tab)[0] == "26.6" and pot(tab) == 87
+}
+
+test "an empty pot paints nothing, and says why" {
+  tab = open_tab("/")
+  keep_gold(tab, heaped_on_dusk(107))
+  tab.press_in(dusk, "right")
+  for _ in 0..2 { tab.press("enter") }
+  expect pot(tab) == 0 and captions(tab) == ["The pot is empty"]
+  expect tab.is_visible("The pot is empty. Scrape some gold off to use it again.")
+}
