@@ -54,7 +54,7 @@ pub view Gilding(bowl: Bowl, gold: Gold) {
     point = place_spot(spot)
     dabs = gold.heap(Dab { bowl, spot })
     if dabs == 0 {
-      <circle class="empty-spot" cx={point.x} cy={point.y} r="2"/>
+      <circle class="empty-spot" cx={point.x} cy={point.y} r="2.4"/>
     } else {
       <circle
         class="heap"

@@ -2,6 +2,7 @@
 import ./bench
 import ./bowls { Bowl }
 import ./metal { Metal }
+import ./motion { Halo, Motion }
 import ./player
 import ./pulse { per_minute, per_second }
 import ./surface { Surface }
@@ -11,7 +12,9 @@ pub view Station(bowl: Bowl) {
 
   <section class="station {bowl.name}" aria-label={bowl.title}>
     <div class="picture">
+      <Halo bowl={bowl}/>
       <Metal bowl={bowl}/>
+      <Motion bowl={bowl} heavy_side={bench.gold.heavy_side(bowl) else 0.0}/>
       <Surface bowl={bowl}/>
     </div>
     <hgroup>

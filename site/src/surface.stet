@@ -9,6 +9,7 @@ import ./gold { Dab, Move, Tool }
 import ./perspective { Point, place, place_spot, view_box }
 import ./player
 import ./pulse { Spot }
+import ./stillness { StillPoints }
 
 type Drag = painting(Tool, Stroke) | rubbing(Circling)
 
@@ -103,6 +104,7 @@ pub view Surface(bowl: Bowl) {
     on.keydown={press_key(event)}
   >
     <Gilding bowl={bowl} gold={bench.gold}/>
+    if bench.gold.heavy_side(bowl) is some(side) { <StillPoints heavy_side={side}/> }
     <Cursor bowl={bowl} aim={@aim}/>
   </svg>
   <Caption bowl={bowl} aim={@aim}/>
