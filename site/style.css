@@ -20,3 +20,7 @@ h1 { font-size: 1.9rem; color: var(--gold); }
 
 .stations { display: grid; grid-template-columns: repeat(3, 1fr); gap: 1rem; }
 main > header { display: flex; flex-wrap: wrap; gap: 0.6rem 1.5rem; align-items: center; justify-content: space-between; }
+.lead { margin: 0; color: var(--muted-foreground); }
+.lead.found { color: var(--gold); }
+
+.workbench { display: grid; grid-template-columns: 17rem 1fr auto; gap: 1.25rem 2rem; align-items: center; margin-top: 1.1rem; padding-top: 1.1rem; border-top: 1px solid var(--line); }

@@ -2,11 +2,17 @@
 import json { Json }
 import storage
 import extra/undo
+import ./advice { Advice, advise }
 import ./bowls { Bowl }
 import ./gold { Gold, Move, Tool }
+import ./rhythms { Rhythm }
 
-data Work { gold: Gold }
+data Work { gold: Gold, rhythm: Rhythm = :lilt, found: List<Rhythm> = [] }
 Work is Json
+
+fn Work.note_any_find(edit self) {
+  if @rhythm.is_kept_by(@gold) and not @found.has(@rhythm) { @found.push(@rhythm) }
+}
 
 // Undo mustn't take back what was done in another tab.
 live saved =
@@ -15,18 +21,36 @@ live saved =
 var history = undo.History<Gold>.new()
 
 pub var tool = Tool.brush
+pub var wants_advice = true
 
 pub live gold = @saved.value.gold
+pub live rhythm = @saved.value.rhythm
+pub live found = @saved.value.found
+pub live is_in_rhythm = @rhythm.is_kept_by(@gold)
 pub live can_undo = @history.can_undo()
 
 pub fn pick_up(tool: Tool) { @tool = tool }
+pub fn want_advice(is_wanted: Bool) { @wants_advice = is_wanted }
+pub fn advice_for(bowl: Bowl) -> Advice { advise(@gold, bowl, @rhythm.target(bowl)) }
+
+pub fn choose(rhythm: Rhythm) {
+  @saved.change(it => {
+    it.rhythm = rhythm
+    it.note_any_find()
+  })
+}
 
 // Returns false if there's no dab to paint with or to scrape off.
 pub fn make(move: Move) -> Bool {
   before = @gold
-  is_made = @saved.change(it => it.gold.make(move))
-  if is_made { @history.record(before) }
-  is_made
+  @saved.change(it => {
+    it.gold.make(move)
+    it.note_any_find()
+  })
+
+  if @gold == before { return false }
+  @history.record(before)
+  true
 }
 
 pub fn scrape_bare(bowl: Bowl) {
@@ -44,4 +68,9 @@ pub fn undo_last() {
   if @history.undo(edit earlier) { put_back(earlier) }
 }
 
-fn put_back(gold: Gold) { @saved.change(it => it.gold = copy gold) }
+fn put_back(gold: Gold) {
+  @saved.change(it => {
+    it.gold = copy gold
+    it.note_any_find()
+  })
+}

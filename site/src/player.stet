@@ -75,11 +75,17 @@ pub action rub_briefly(bowl: Bowl, strength: F64) {
   lift_stick(bowl)
 }
 
-// Paints or scrapes a dab, and taps the bowl so that its new pulse is heard. Returns false if the
-// move can't be made.
-pub fn gild(move: Move) -> Bool {
+// Paints or scrapes a dab, and taps the bowl so that its new pulse is heard. The dab that completes
+// a rhythm sets all three singing. Returns false if the move can't be made.
+pub fn gild(move: Move) -> ignorable Bool {
+  was_in_rhythm = copy bench.is_in_rhythm
   if not bench.make(move) { return false }
-  if not is_rubbed(move.dab.bowl) { sound(move.dab.bowl, :strike(light_tap, 0.5)) }
+  if bench.is_in_rhythm and not was_in_rhythm {
+    play_together()
+  } else if not is_rubbed(move.dab.bowl) {
+    sound(move.dab.bowl, :strike(light_tap, 0.5))
+  }
+
   true
 }
 

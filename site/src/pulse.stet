@@ -26,12 +26,12 @@ pub fn per_second(rate: Rate) -> F64 { F64(rate) / 600.0 }
 // dab near it counts for far more.
 fn leverage(reach: Reach) -> Int { reach * reach * reach / 5300 }
 
-const wave_height = 1000
-const cosines: List<Int> = List.filled_by(45, bearing => in_thousandths(fourfold(bearing).cos()))
-const sines: List<Int> = List.filled_by(45, bearing => in_thousandths(fourfold(bearing).sin()))
+const wave_height = 10_000
+const cosines: List<Int> = List.filled_by(45, bearing => to_height(fourfold(bearing).cos()))
+const sines: List<Int> = List.filled_by(45, bearing => to_height(fourfold(bearing).sin()))
 
 fn fourfold(bearing: Int) -> F64 { (4.0 * F64(bearing)).to_radians() }
-fn in_thousandths(x: F64) -> Int { (x * F64(wave_height)).round().to_int_clamped() }
+fn to_height(x: F64) -> Int { (x * F64(wave_height)).round().to_int_clamped() }
 
 // An oval has four places that move most, so a dab's pull goes through four waves round the rim.
 // The table holds half of one, and the other half is its exact opposite.

@@ -30,8 +30,8 @@ fn plain_rate(dabs: [Spot]) -> F64 {
 }
 
 test "the rate is the textbook's, but for rounding" (dabs: List<Spot>) {
-  // The answer is rounded once, and each dab's pull is within 0.14 of the true one.
-  expect F64(rate(dabs)).is_near(plain_rate(dabs), 0.501 + 0.14 * F64(dabs.size))
+  // The answer is rounded once, and each dab's pull is within 0.014 of the true one.
+  expect F64(rate(dabs)).is_near(plain_rate(dabs), 0.501 + 0.014 * F64(dabs.size))
 }
 
 test "one dab's heavy side is where it lies" {

@@ -5,6 +5,7 @@ import ./metal { Metal }
 import ./motion { Halo, Motion }
 import ./player
 import ./pulse { per_minute, per_second }
+import ./suggestion { Suggestion }
 import ./surface { Surface }
 
 pub view Station(bowl: Bowl) {
@@ -21,7 +22,11 @@ pub view Station(bowl: Bowl) {
       <h2>{bowl.title}</h2>
       <p class="pitches">"{bowl.metal}, {pitches(bowl, @rate)}"</p>
     </hgroup>
-    <p class="rate"><strong>{per_minute(@rate)}</strong>" pulses a minute"</p>
+    <p class="rate">
+      <strong>{per_minute(@rate)}</strong>
+      " pulses a minute, aiming for {bench.rhythm.target(bowl) / 10}"
+    </p>
+    <Suggestion bowl={bowl}/>
     <Buttons bowl={bowl}/>
   </section>
 }

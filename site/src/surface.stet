@@ -10,6 +10,7 @@ import ./perspective { Point, place, place_spot, view_box }
 import ./player
 import ./pulse { Spot }
 import ./stillness { StillPoints }
+import ./suggestion { SuggestedSpot }
 
 type Drag = painting(Tool, Stroke) | rubbing(Circling)
 
@@ -54,7 +55,7 @@ pub view Surface(bowl: Bowl) {
     point = point_of(event)
     @aim = aim_at(bowl, point)
     if edit @drag is some(:painting(tool, stroke)) and stroke.move_to(point) is some(spot) {
-      _ = player.gild(Move { tool, dab: Dab { bowl, spot } })
+      player.gild(Move { tool, dab: Dab { bowl, spot } })
     }
 
     if edit @drag is some(:rubbing(circling))
@@ -105,6 +106,7 @@ pub view Surface(bowl: Bowl) {
   >
     <Gilding bowl={bowl} gold={bench.gold}/>
     if bench.gold.heavy_side(bowl) is some(side) { <StillPoints heavy_side={side}/> }
+    <SuggestedSpot bowl={bowl}/>
     <Cursor bowl={bowl} aim={@aim}/>
   </svg>
   <Caption bowl={bowl} aim={@aim}/>

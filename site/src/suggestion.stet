@@ -1,0 +1,46 @@
+// The suggested dab, as a mark on its seam and as a button under the bowl.
+import icons { Icon }
+import ./bench
+import ./bowls { Bowl }
+import ./gilding { heap_radius }
+import ./gold { Move }
+import ./perspective { place_spot }
+import ./player
+import ./pulse { per_minute }
+
+pub view SuggestedSpot(bowl: Bowl) {
+  if bench.wants_advice and bench.advice_for(bowl) is :make(move) {
+    point = place_spot(move.dab.spot)
+    radius = heap_radius(max(bench.gold.heap(move.dab), 1)) + 5.0
+    <g
+      class="suggested"
+      class.needs-other-tool={move.tool != bench.tool}
+      transform="translate({point.x.round()} {point.y.round()})"
+    >
+      <circle class="beacon" r={radius}/>
+      <circle r={radius}/>
+      <text y={radius + 13.0}>
+        if move.tool == :brush { "dab" } else { "scrape" }
+      </text>
+    </g>
+  }
+}
+
+fn offer(move: Move) -> Text {
+  verb = if move.tool == :brush { "Paint" } else { "Scrape" }
+  "{verb} the suggested dab → {per_minute(bench.gold.after(move).rate(move.dab.bowl))}"
+}
+
+// The wrapper takes the focus when its button goes.
+pub view Suggestion(bowl: Bowl) {
+  <div class="advice" tabindex="-1">
+    match bench.advice_for(bowl) {
+      :in_time => <p class="in-time"><Icon name={icons.check}/>"In time"</p>
+      _ if not bench.wants_advice => <p>
+        if bench.gold.rate(bowl) < bench.rhythm.target(bowl) { "Too slow" } else { "Too fast" }
+      </p>
+      :make(move) => <button on.click={player.gild(move)}>{offer(move)}</button>
+      :stuck => <p>"No one dab helps. Scrape some gold back into the pot."</p>
+    }
+  </div>
+}

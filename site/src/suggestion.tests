@@ -1,0 +1,84 @@
+import test_tabs { BrowserTab, css, open_tab }
+import ./helpers { captions, heaped_on_dusk, keep_gold, pot, press, rates }
+
+with test_tabs
+
+fn shown_rate(tab: BrowserTab, bowl: Bowl) -> F64 {
+  rates(tab)[Int(bowl)].to_float() else panic("a rate is a number")
+}
+
+// Takes each suggestion for a bowl, and checks it against what its button promised.
+fn follow(tab: BrowserTab, bowl: Bowl, target: F64) {
+  button = css(".{bowl.name} .advice button")
+  while tab.texts(button) is [offer] {
+    (miss, dabs) = ((shown_rate(tab, bowl) - target).abs(), pot(tab))
+    tab.click(button)
+    expect offer.ends_with("→ {rates(tab)[Int(bowl)]}")
+    expect (shown_rate(tab, bowl) - target).abs() < miss
+    expect pot(tab) == if offer.starts_with("Paint") { dabs - 1 } else { dabs + 1 }
+  }
+
+  expect shown_rate(tab, bowl).is_near(target, 0.31)
+}
+
+test "the suggestions lead to the rhythm, which is sung and remembered" {
+  set_time_limit(120s)
+  tab = open_tab("/")
+  tab.click("Steps, 1 : 2 : 3")
+  follow(tab, :dusk, 30.0)
+  follow(tab, :tide, 60.0)
+  expect tab.count(css(".in-time")) == 2 and tab.count(css(".found")) == 0
+  follow(tab, :frost, 90.0)
+  expect tab.is_visible("The bowls have fallen into rhythm: Steps, 1 : 2 : 3. You've found 1 of 6.")
+  expect captions(tab) == ["Singing", "Singing", "Singing"]
+
+  tab.click("Halves, 1 : 2 : 4")
+  tab.reload()
+  expect tab.attribute("Steps, 1 : 2 : 3, found", "aria-pressed") == "false"
+  expect tab.count(css(".in-time")) == 2 and tab.count(css(".lead.found")) == 0
+}
+
+test "each bowl names its target" {
+  tab = open_tab("/")
+  tab.click("Braid, 3 : 4 : 5")
+  expect tab.texts(css(".rate")) == [
+    "37.2 pulses a minute, aiming for 60",
+    "18.0 pulses a minute, aiming for 80",
+    "21.0 pulses a minute, aiming for 100",
+  ]
+}
+
+test "the mark on the seam is the dab that the button offers" {
+  tab = open_tab("/")
+  keep_gold(tab, heaped_on_dusk(3))
+  expect tab.texts(css(".dusk .advice")) == ["Paint the suggested dab → 48.0"]
+  expect tab.attribute(css(".dusk .suggested"), "transform") == "translate(-107 -48)"
+  press(tab, (-107.0, -48.0))
+  expect tab.texts(css(".dusk .advice")) == ["In time"] and tab.count(css(".dusk .suggested")) == 0
+}
+
+test "with the pot empty, a bowl is told to give gold up, or that it has to wait for some" {
+  tab = open_tab("/")
+  keep_gold(tab, heaped_on_dusk(108))
+  expect tab.texts(css(".advice"))[..2] == [
+    "Scrape the suggested dab → 1284.0",
+    "No one dab helps. Scrape some gold back into the pot.",
+  ]
+}
+
+test "a mark shows only with the tool that it needs" {
+  tab = open_tab("/")
+  keep_gold(tab, heaped_on_dusk(5))
+  expect tab.texts(css(".suggested")) == ["dab", "dab"]
+  tab.click("Scrape")
+  expect tab.texts(css(".suggested")) == ["scrape"]
+}
+
+test "suggestions can be turned off, to tune by ear" {
+  tab = open_tab("/")
+  tab.click("Steps, 1 : 2 : 3")
+  expect tab.count(css(".suggested")) == 3
+  tab.click("Suggest dabs")
+  expect tab.count(css(".suggested")) == 0
+  expect tab.texts(css(".advice")) == ["Too fast", "Too slow", "Too slow"]
+}
