@@ -6,6 +6,7 @@ import ./chooser { RhythmChooser }
 import ./player
 import ./pot { Pot }
 import ./rhythms { Rhythm }
+import ./ribbons { Ribbons }
 import ./speaker
 import ./station { Station }
 
@@ -40,7 +41,7 @@ view Page() {
     <div class="stations">
       for bowl in Bowl.all { <Station bowl={bowl}/> }
     </div>
-    <div class="workbench"><RhythmChooser/><Pot/></div>
+    <div class="workbench"><RhythmChooser/><Ribbons/><Pot/></div>
     <toasts.ToastList/>
   </main>
 }

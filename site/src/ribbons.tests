@@ -1,0 +1,31 @@
+import test_tabs { BrowserTab, css, open_tab, wait }
+import ./helpers { heaped_on_dusk, keep_gold }
+
+with test_tabs
+
+fn dusk_ribbon(tab: BrowserTab) -> Text { tab.attribute(css(".dusk .ribbon"), "d") else "" }
+
+test "each ribbon has a dot for each beat of three bars, and one to end on" {
+  tab = open_tab("/")
+  expect Bowl.all.map(bowl => tab.count(css(".{bowl.name} .beat"))) == [7, 10, 13]
+}
+
+// Three bars of Lilt last 7.5 seconds, so four dabs at the rim, for 48 a minute, make six pulses.
+test "a ribbon swells on its dots only when its bowl is in time" {
+  tab = open_tab("/")
+  keep_gold(tab, heaped_on_dusk(4))
+  expect tab.count(css(".dusk .beat[cx='100']")) == 1 and tab.count(css(".dusk.gilded")) == 1
+  expect dusk_ribbon(tab).contains("L 100 -14 ") and dusk_ribbon(tab).contains("L 150 0 ")
+
+  keep_gold(tab, heaped_on_dusk(2))
+  expect dusk_ribbon(tab).contains("L 100 0 ") and tab.count(css(".gilded")) == 0
+}
+
+test "the playhead crosses a bar in a bar's time" {
+  tab = open_tab("/")
+  keep_gold(tab, heaped_on_dusk(4))
+  tab.click("Play all three")
+  wait(2500ms)
+  x = tab.attribute(css(".playhead"), "x")?.to_float() else panic("only Dusk has a playhead")
+  expect x.is_near(198.5, 2.0)
+}
