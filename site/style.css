@@ -8,19 +8,39 @@
   --line: #ffffff1a;
 }
 
-body { min-height: 100dvh; background: radial-gradient(90% 60% at 50% 28%, #26201b, #0e0c0b) #0e0c0b; }
-main { max-width: 82rem; margin: 0 auto; padding: 1rem 1.5rem 1.5rem; background: none; overflow-x: clip; }
-h1, h2 { margin: 0; font-weight: 400; letter-spacing: 0.01em; }
+body { min-height: 100dvh; overflow-x: clip; background: radial-gradient(90% 60% at 50% 28%, #26201b, #0e0c0b) #0e0c0b; }
+html { overflow-x: clip; }
+h1, h2 { margin: 0; font-family: var(--font-heading); font-weight: 400; letter-spacing: 0.01em; }
 h1 { font-size: 1.9rem; color: var(--gold); }
 
-/* Each bowl has its metal, and a tint for its words and drawings. */
-.dusk { --metal: #6b4630; --metal-light: #d9a579; --metal-dark: #170c07; --tint: #eeb48a; }
-.tide { --metal: #2c6a63; --metal-light: #98d8c8; --metal-dark: #061615; --tint: #8fd9c8; }
-.frost { --metal: #4b4d68; --metal-light: #bcbfe2; --metal-dark: #0c0c15; --tint: #bdbff5; }
+/* Each bowl has its size, its metal, and a tint for its words and drawings. */
+.dusk { --size: 1; --metal: #6b4630; --metal-light: #d9a579; --metal-dark: #170c07; --tint: #eeb48a; }
+.tide { --size: 0.94; --metal: #2c6a63; --metal-light: #8cc7b8; --metal-dark: #061615; --tint: #8fd9c8; }
+.frost { --size: 0.88; --metal: #474d63; --metal-light: #b4bcd6; --metal-dark: #0c0c15; --tint: #b7c3f2; }
+
+main { display: grid; grid-template-columns: minmax(0, 1fr); gap: 0.5rem; align-content: space-evenly; max-width: 92rem; min-height: 100dvh; margin: 0 auto; padding: 0.75rem 1.5rem; background: none; }
+main > header { z-index: 1; display: flex; gap: 0.6rem 1.5rem; align-items: center; justify-content: space-between; }
+main > header .row { flex: none; }
+
+.lead { display: grid; color: var(--muted-foreground); }
+.lead p { grid-area: 1 / 1; margin: 0; }
+.lead.found { color: var(--gold); }
+.lead.found .instructions { visibility: hidden; }
 
 .stations { display: grid; grid-template-columns: repeat(3, 1fr); gap: 1rem; }
-main > header { display: flex; flex-wrap: wrap; gap: 0.6rem 1.5rem; align-items: center; justify-content: space-between; }
-.lead { margin: 0; color: var(--muted-foreground); }
-.lead.found { color: var(--gold); }
+.workbench { display: grid; grid-template-columns: 17rem 1fr auto; gap: 1.25rem 2rem; align-items: center; margin-top: 0.6rem; padding-top: 1.1rem; border-top: 1px solid var(--line); }
 
-.workbench { display: grid; grid-template-columns: 17rem 1fr auto; gap: 1.25rem 2rem; align-items: center; margin-top: 1.1rem; padding-top: 1.1rem; border-top: 1px solid var(--line); }
+@media (max-width: 1050px) {
+  main > header { flex-wrap: wrap; }
+  .workbench { grid-template-columns: 17rem auto; justify-content: space-between; }
+  .workbench .ribbons { grid-column: 1 / -1; order: -1; }
+}
+
+/* On a phone the bowls are in a column, and the pot stays in reach at the bottom. */
+@media (max-width: 740px) {
+  main { gap: 1.25rem; padding: 1rem 0.75rem 0; }
+  h1 { font-size: 1.6rem; }
+  .stations { grid-template-columns: minmax(0, 26rem); justify-content: center; }
+  .workbench { display: contents; }
+  .workbench .ribbons { order: 0; }
+}

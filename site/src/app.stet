@@ -1,8 +1,11 @@
+// Three mended bowls to strike, rub and gild, until their pulses fall into rhythm.
 import icons { Icon }
+import widgets/shortcuts
 import widgets/toasts
 import ./bench
 import ./bowls { Bowl }
 import ./chooser { RhythmChooser }
+import ./help { Help }
 import ./player
 import ./pot { Pot }
 import ./rhythms { Rhythm }
@@ -10,27 +13,35 @@ import ./ribbons { Ribbons }
 import ./speaker
 import ./station { Station }
 
-live lead = if bench.is_in_rhythm {
-  "The bowls have fallen into rhythm: {bench.rhythm.title}, {bench.rhythm.ratio()}. "
-    + "You've found {bench.found.size} of {Rhythm.all.size}."
-} else {
-  "Tap a rim to strike it, or drag round it to rub. Dab gold on the seams until the pulses fall into rhythm."
-}
-
 view Page() {
-  <main class="dark" on.pointerup={speaker.resume()} on.keyup={speaker.resume()}>
+  var keys = shortcuts.Listener()
+  var shows_help = false
+
+  <main
+    class="dark"
+    on.keydown={
+      if @keys.press(event, help.commands) is some(shortcut) and not event.repeat {
+        help.run(shortcut)
+      }
+    }
+    on.keyup={speaker.resume()}
+    on.pointerup={speaker.resume()}
+  >
     <header>
       <hgroup>
         <h1>"Bowls Mended With Gold"</h1>
-        <p class="lead" class.found={bench.is_in_rhythm} role="status">{@lead}</p>
+        <Lead/>
       </hgroup>
       <div class="row">
         <button class="primary" on.click={player.play_together()}>
-          <Icon name={icons.play}/>"Play all three"
+          <Icon name={icons.play}/>
+          "Play all three"
         </button>
         <button disabled={not player.chorus.is_sounding()} on.click={player.hush()}>
-          <Icon name={icons.hand}/>"Hush"
+          <Icon name={icons.hand}/>
+          "Hush"
         </button>
+        <button class="ghost" on.click={@shows_help = true}>"How it works"</button>
       </div>
     </header>
     if speaker.is_unavailable {
@@ -42,6 +53,21 @@ view Page() {
       for bowl in Bowl.all { <Station bowl={bowl}/> }
     </div>
     <div class="workbench"><RhythmChooser/><Ribbons/><Pot/></div>
+    if @shows_help { <Help on.close={@shows_help = false}/> }
     <toasts.ToastList/>
   </main>
+}
+
+// The two lines share one place, so that the bowls don't move under the brush when it changes.
+view Lead() {
+  <div class="lead" class.found={bench.is_in_rhythm}>
+    <p class="instructions">
+      "Tap a rim to strike it, or drag round it to rub. The diamonds are still points. Dab gold on the seams to change the pulse."
+    </p>
+    <p role="status">
+      if bench.is_in_rhythm {
+        "The bowls have fallen into rhythm: {bench.rhythm.title}, {bench.rhythm.ratio()}. You've found {bench.found.size} of {Rhythm.all.size}."
+      }
+    </p>
+  </div>
 }

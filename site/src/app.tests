@@ -1,4 +1,5 @@
-import test_tabs { css, open_tab }
+import test_tabs { css, open_tab, role }
+import ./helpers { captions, pot }
 
 with test_tabs
 
@@ -19,4 +20,45 @@ test "the mender's dabs are drawn on their seams" {
 
   // Dusk's first dab is at a bearing of 305°, and 86 hundredths of the way out.
   expect tab.count(css(".dusk .heap[cx='-107.1'][cy='-48']")) == 1
+}
+
+test "the keys play the bowls and change the tool" {
+  tab = open_tab("/")
+  for key in ["a", "e", "x"] { tab.press(key) }
+  expect captions(tab) == ["Two pitches, beating", "Singing"]
+  expect tab.attribute("Rub Frost", "aria-pressed") == "true"
+  expect tab.attribute("Scrape", "aria-pressed") == "true"
+  tab.click("Scrape Dusk bare")
+  tab.press("ctrl+z")
+  expect pot(tab) == 86
+}
+
+test "a key that's held rubs its bowl once, and doesn't flicker" {
+  tab = open_tab("/")
+  tab.key_down("w")
+  tab.key_repeat("w")
+  expect tab.attribute("Rub Tide", "aria-pressed") == "true"
+}
+
+test "the explanation opens and closes" {
+  tab = open_tab("/")
+  tab.click("How it works")
+  expect tab.has_text(role(:dialog), "An even bowl has one pitch.")
+  tab.press("escape")
+  expect tab.count(role(:dialog)) == 0
+}
+
+test "the page fits a phone and a tablet, with the tools in reach" {
+  tab = open_tab("/")
+  tab.resize(each(340, 768), 1024)
+  expect not tab.overflows_horizontally(css("html"))
+  expect tab.bounding_box("Scrape").y < 1000.0
+}
+
+test "nothing that a visitor does at random breaks the page" {
+  set_time_limit(120s)
+  tab = open_tab("/")
+  tab.run_random_steps(40)
+  tab.reload()
+  expect 0 <= pot(tab) <= 108
 }

@@ -9,3 +9,5 @@ text { font: 14px var(--font-heading); text-anchor: end; fill: var(--tint); }
 .beat { fill: var(--gold); stroke: #0e0c0b; stroke-width: 1.2; }
 .gilded .beat { fill: #fffbe0; }
 .playhead { fill: white; }
+
+@media (max-width: 740px) { text { font-size: 18px; } }

@@ -1,6 +1,13 @@
 .station { display: grid; justify-items: center; align-content: start; gap: 0.4rem; min-width: 0; }
 
-.picture { position: relative; width: 100%; aspect-ratio: 400 / 360; transform-origin: 50% 92%; }
+/* A smaller bowl stands on the same table as the others. All three shrink in a short window. */
+.picture {
+  --room: min(100%, max(19rem, 111dvh - 27rem));
+  position: relative;
+  width: calc(var(--room) * var(--size));
+  margin-top: calc(var(--room) * 0.9 * (1 - var(--size)));
+  aspect-ratio: 400 / 360;
+}
 .picture :global(.layer) { position: absolute; inset: 0; width: 100%; overflow: visible; will-change: transform; }
 
 hgroup { display: flex; flex-wrap: wrap; gap: 0 0.6rem; align-items: baseline; justify-content: center; }

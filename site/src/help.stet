@@ -1,0 +1,67 @@
+// The page's keys, and the dialog that explains it.
+import widgets/dialog
+import widgets/shortcuts { Command }
+import ./bench
+import ./bowls { Bowl }
+import ./gold { Tool }
+import ./player
+
+pub type Shortcut = strike(Bowl) | rub(Bowl) | play_together | hush | pick_up(Tool) | undo
+
+pub const commands: List<Command<Shortcut>> = [
+  Command { id: :strike(:dusk), label: "Strike Dusk", keys: "a" },
+  Command { id: :rub(:dusk), label: "Rub Dusk", keys: "q" },
+  Command { id: :strike(:tide), label: "Strike Tide", keys: "s" },
+  Command { id: :rub(:tide), label: "Rub Tide", keys: "w" },
+  Command { id: :strike(:frost), label: "Strike Frost", keys: "d" },
+  Command { id: :rub(:frost), label: "Rub Frost", keys: "e" },
+  Command { id: :play_together, label: "Play all three", keys: "p" },
+  Command { id: :hush, label: "Hush", keys: "h" },
+  Command { id: :pick_up(:brush), label: "Take the brush", keys: "b" },
+  Command { id: :pick_up(:scraper), label: "Take the scraper", keys: "x" },
+  Command { id: :undo, label: "Undo", keys: "mod+z" },
+]
+
+pub fn run(shortcut: Shortcut) {
+  match shortcut {
+    :strike(bowl) => player.strike(bowl)
+    :rub(bowl) => player.toggle_rubbing(bowl)
+    :play_together => player.play_together()
+    :hush => player.hush()
+    :pick_up(tool) => bench.pick_up(tool)
+    :undo => bench.undo_last()
+  }
+}
+
+pub view Help(on.close) {
+  <dialog.Dialog class="help" aria-label="How it works" on.close={on.close()}>
+    <header>
+      <h2>"How it works"</h2>
+      <button class="small" on.click={on.close()}>"Close"</button>
+    </header>
+    <p>
+      <strong>"The pulse. "</strong>
+      "An even bowl has one pitch. Gold splits it in two, a hair apart, and they beat against each other."
+    </p>
+    <p>
+      <strong>"Still points. "</strong>
+      "A strike on a white diamond wakes only one of the two, so there's no pulse. "
+      "It's deepest at the tips of the dotted petals. Rubbing wakes both."
+    </p>
+    <p>
+      <strong>"Gold. "</strong>
+      "Tap a seam to add a dab, or drag along it. A dab near the rim does a lot, and one on the floor very little. "
+      "It quickens the pulse if it lines up with the gold that's there, or lies a quarter turn away, "
+      "and slows it if it lies halfway between. The scraper, or a right click, returns a dab to the pot."
+    </p>
+    <p>
+      <strong>"Rhythm. "</strong>
+      "Choose a ratio, and bring each bowl within 0.3 pulses a minute of its target. "
+      "Leave a bowl on Rub to hear it change as you paint."
+    </p>
+    <shortcuts.Sheet commands={commands}/>
+    <small>
+      "Tab to a bowl, and the arrow keys move along its seams. Enter uses the tool there, and Delete scrapes."
+    </small>
+  </dialog.Dialog>
+}
