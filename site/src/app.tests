@@ -18,6 +18,8 @@ test "the mender's dabs are drawn on their seams" {
   tab = open_tab("/")
   expect Bowl.all.map(bowl => tab.count(css(".{bowl.name} .heap"))) == [7, 7, 8]
 
+  expect tab.count(css(".run")) == 22
+
   // Dusk's first dab is at a bearing of 305°, and 86 hundredths of the way out.
   expect tab.count(css(".dusk .heap[cx='-107.1'][cy='-48']")) == 1
 }

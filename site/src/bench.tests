@@ -11,7 +11,7 @@ test "a bowl that's scraped bare stops pulsing, even while it sings" {
   expect rates(tab) == ["37.2", "0.0", "21.0"] and pot(tab) == 93
   expect captions(tab) == ["An even bowl: no pulse anywhere"]
   expect tab.texts(css(".tide .pitches")) == ["copper, 330.00 Hz alone"]
-  expect tab.is_disabled("Scrape Tide bare")
+  expect tab.is_disabled("Scrape Tide bare") and tab.count(css(".seam.bare")) == 1
 }
 
 test "Undo takes back each change in turn, even starting over" {

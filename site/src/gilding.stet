@@ -20,7 +20,7 @@ fn corners(seam: Seam) -> List<Point> {
 }
 
 // A crack wanders a little on its way from one corner to the next.
-fn crack(seam: Seam) -> Text {
+fn crack(seam: Seam) -> List<Point> {
   var wander = random.new(7), points = List<Point>()
   for corner in corners(seam) {
     if points.last() is some(last) {
@@ -34,22 +34,42 @@ fn crack(seam: Seam) -> Text {
     points.push(corner)
   }
 
-  path(points)
+  points
+}
+
+// The stretches of crack that a spot's gold runs into, which end halfway to each neighbor.
+fn runs_from(spot: Point, cracks: [List<Point>]) -> Text {
+  cracks
+    .filter_map(
+      points => points.find(spot).map(at => path(points[max(at - 1, 0)..min(at + 2, points.size)]))
+    )
+    .join(" ")
 }
 
 // A heap grows as a drop would, by its volume.
-pub fn heap_radius(dabs: Int) -> F64 { 5.2 * F64(dabs).cbrt() }
+pub fn heap_radius(dabs: Int) -> F64 { 4.8 * F64(dabs).cbrt() }
 
 pub view Gilding(bowl: Bowl, gold: Gold) {
-  live cracks = bowl.seams().map(crack).join(" ")
+  live cracks = bowl.seams().map(crack)
+  live seams = @cracks.map(points => path(points)).join(" ")
 
   <radialGradient id="gold-{Int(bowl)}" cx="0.36" cy="0.3" r="0.75">
     <stop offset="0" stop-color="#fffbe0"/>
     <stop offset="0.35" stop-color="#f7cd5c"/>
     <stop offset="1" stop-color="#a26a12"/>
   </radialGradient>
-  <path class="seam-shadow" d={@cracks}/>
-  <path class="seam" d={@cracks}/>
+  <path class="seam-shadow" d={@seams}/>
+  <path class="seam" class.bare={gold.on(bowl).is_empty()} d={@seams}/>
+  for i, spot in bowl.spots() key i {
+    dabs = gold.heap(Dab { bowl, spot })
+    if dabs > 0 {
+      <path
+        class="run"
+        d={runs_from(place_spot(spot), @cracks)}
+        stroke-width={0.95 * heap_radius(dabs)}
+      />
+    }
+  }
   for i, spot in bowl.spots() key i {
     point = place_spot(spot)
     dabs = gold.heap(Dab { bowl, spot })

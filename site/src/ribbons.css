@@ -5,9 +5,9 @@ figcaption { margin-top: 0.3rem; text-align: center; font-size: 0.8rem; color: v
 text { font: 14px var(--font-heading); text-anchor: end; fill: var(--tint); }
 .bar-line { stroke: #ffffff30; }
 .ribbon { fill: var(--tint); fill-opacity: 0.3; transition: fill 600ms, fill-opacity 600ms; }
-.gilded .ribbon { fill: var(--gold); fill-opacity: 0.72; }
+.gilded .ribbon { fill: var(--gold); fill-opacity: 0.8; }
 .beat { fill: var(--gold); stroke: #0e0c0b; stroke-width: 1.2; }
-.gilded .beat { fill: #fffbe0; }
+.gilded .beat { fill: #fffbe0; stroke: none; r: 2px; }
 .playhead { fill: white; }
 
 @media (max-width: 740px) { text { font-size: 18px; } }
