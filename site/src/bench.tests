@@ -52,3 +52,11 @@ test "the bowls can still be painted when nothing can be saved" {
   press(tab, second_spot)
   expect rates(tab)[0] == "55.2"
 }
+
+test "a bowl that was struck while bare starts to pulse when its gold comes back" {
+  tab = open_tab("/")
+  tab.click("Scrape Dusk bare")
+  tab.click("Strike Dusk")
+  tab.click("Undo")
+  expect captions(tab) == ["Two pitches, beating"]
+}

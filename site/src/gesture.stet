@@ -6,7 +6,7 @@ import ./pulse { Spot }
 pub type Aim = seam(Spot) | metal(bearing: F64) | nothing
 
 // These are radii, where the rim is at 1. The outer one takes in the bowl's belly.
-const inside_the_lip = 0.95
+const inside_the_lip = 0.93
 const beyond_the_bowl = 1.4
 const too_deep_to_rub = 0.6
 

@@ -26,3 +26,14 @@ test "a slip isn't a rub, even across the far side, and a faster hand rubs harde
   expect circling.move_to(place(30.0, 1.0), 1010.0) == 1.0
   expect circling.move_to(place(200.0, 0.2), 1020.0) is none
 }
+
+test "a press on any corner of a still point's diamond is a strike with no pulse" {
+  bowl = each(Bowl.all)
+  for degrees in 0..360 {
+    still = place(F64(degrees), 1.0)
+    for (x, y) in [(0.0, -7.0), (5.0, 0.0), (0.0, 7.0), (-5.0, 0.0)] {
+      aim = aim_at(bowl, Point { x: still.x + x, y: still.y + y })
+      expect aim is :metal(found) and pulse.high_share(F64(degrees), found) == 0.0
+    }
+  }
+}

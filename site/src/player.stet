@@ -9,6 +9,7 @@ import ./speaker
 const full_force = 0.9
 const light_tap = 0.45
 const steady_rub = 0.75
+const both_alike = 0.5
 
 pub var chorus = Chorus()
 var last_moved = Clock.monotonic()
@@ -47,7 +48,7 @@ fn sound(bowl: Bowl, touch: Touch) {
 }
 
 pub fn strike_at(bowl: Bowl, bearing: F64) {
-  share = bench.gold.heavy_side(bowl).map(side => pulse.high_share(side, bearing)) else 1.0
+  share = bench.gold.heavy_side(bowl).map(side => pulse.high_share(side, bearing)) else both_alike
   sound(bowl, :strike(full_force, share))
 }
 
@@ -58,8 +59,13 @@ pub fn strike(bowl: Bowl) {
 
 pub fn strike_still_point(bowl: Bowl) { strike_at(bowl, bench.gold.heavy_side(bowl) else 0.0) }
 
-pub fn rub(bowl: Bowl, strength: F64 = steady_rub) { sound(bowl, :rub(strength)) }
-pub fn lift_stick(bowl: Bowl) { feel(bowl, :rub(0.0)) }
+// This goes on until the stick is lifted.
+fn rub(bowl: Bowl) {
+  rub_briefly.stop_for(bowl)
+  sound(bowl, :rub(steady_rub))
+}
+
+fn lift_stick(bowl: Bowl) { feel(bowl, :rub(0.0)) }
 pub fn is_rubbed(bowl: Bowl) -> Bool { @chorus.ring(bowl).rubbing > 0.0 }
 
 pub fn toggle_rubbing(bowl: Bowl) {
@@ -70,7 +76,7 @@ pub fn toggle_rubbing(bowl: Bowl) {
 pub action rub_briefly(bowl: Bowl, strength: F64) {
   restart if running for bowl
 
-  rub(bowl, strength: strength)
+  sound(bowl, :rub(strength))
   await sleep(250ms)
   lift_stick(bowl)
 }
@@ -83,7 +89,7 @@ pub fn gild(move: Move) -> ignorable Bool {
   if bench.is_in_rhythm and not was_in_rhythm {
     play_together()
   } else if not is_rubbed(move.dab.bowl) {
-    sound(move.dab.bowl, :strike(light_tap, 0.5))
+    sound(move.dab.bowl, :strike(light_tap, both_alike))
   }
 
   true

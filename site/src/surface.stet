@@ -68,6 +68,12 @@ pub view Surface(bowl: Bowl) {
     if event.id == @pointer { @drag = none }
   }
 
+  // A button that's let go in another window may never be reported.
+  fn let_go() {
+    @aim = :nothing
+    @drag = none
+  }
+
   fn step_along_seams(steps: Int) {
     spots = bowl.spots()
     next = if @aim is :seam(spot) and spots.find(spot) is some(index) { index + steps } else { 0 }
@@ -100,7 +106,7 @@ pub view Surface(bowl: Bowl) {
     on.pointerup={release(event)}
     on.pointercancel={release(event)}
     on.pointerleave={@aim = :nothing}
-    on.blur={@aim = :nothing}
+    on.blur={let_go()}
     on.contextmenu={event.prevent_default()}
     on.keydown={press_key(event)}
   >

@@ -99,3 +99,23 @@ test "an empty pot paints nothing, and says why" {
   expect pot(tab) == 0 and captions(tab) == ["The pot is empty"]
   expect tab.is_visible("The pot is empty. Scrape some gold off to use it again.")
 }
+
+test "the end of a hand's rub doesn't stop a bowl that has since been set singing" {
+  tab = open_tab("/")
+  point(tab, (152.0, 0.0))
+  tab.pointer_down()
+  point(tab, (0.0, 112.0))
+  tab.pointer_up()
+  tab.press("p")
+  wait(1s)
+  expect tab.attribute("Rub Dusk", "aria-pressed") == "true"
+}
+
+test "a stroke ends when the bowl loses the focus" {
+  tab = open_tab("/")
+  point(tab, outer_spot)
+  tab.pointer_down()
+  tab.focus("Play all three")
+  point(tab, second_spot)
+  expect pot(tab) == 85
+}
