@@ -1,6 +1,6 @@
 // Suggests the dab that would bring a bowl's pulse closest to a target.
 import ./bowls { Bowl }
-import ./gold { Dab, Gold, Move }
+import ./gold { Dab, Gold, Move, Tool }
 import ./pulse { Rate }
 import ./rhythms { is_in_time }
 
@@ -11,6 +11,11 @@ fn miss(gold: Gold, bowl: Bowl, target: Rate) -> Int { (gold.rate(bowl) - target
 
 // Scrapes come first so that they win a tie, which leaves more in the pot.
 fn moves_on(bowl: Bowl) -> List<Move> {
+  claim every move in result { move.dab.bowl == bowl }
+  claim every spot in bowl.spots() {
+    every tool: Tool { result.has(Move { tool, dab: Dab { bowl, spot } }) }
+  }
+
   bowl.spots().map(spot => Move { tool: :scraper, dab: Dab { bowl, spot } })
     + bowl.spots().map(spot => Move { tool: :brush, dab: Dab { bowl, spot } })
 }
@@ -47,7 +52,7 @@ pub fn advise(gold: Gold, bowl: Bowl, target: Rate) -> Advice {
     invariant every tried in moves[..at] { least_miss <= miss(gold.after(tried), bowl, target) }
     invariant match advice {
       :in_time => false
-      :make(best) => least_miss == miss(gold.after(best), bowl, target)
+      :make(best) => best.dab.bowl == bowl and least_miss == miss(gold.after(best), bowl, target)
       :stuck => least_miss == miss(gold, bowl, target)
     }
 

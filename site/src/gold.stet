@@ -55,10 +55,6 @@ pub fn Gold.rate(self, bowl: Bowl) -> Rate {
 pub fn Gold.heavy_side(self, bowl: Bowl) -> F64? { pulse.heavy_side(@on(bowl)) }
 
 fn Gold.paint(edit self, dab: Dab) -> ignorable Bool {
-  claim result == (old @pot > 0 and is_on_a_seam(dab))
-  claim if result { @pot == old @pot - 1 and @dabs == old @dabs + [dab] }
-  claim if not result { identical(self, old self) }
-
   if @pot == 0 or not is_on_a_seam(dab) { return false }
   @pot -= 1
   @dabs.push(dab)
@@ -66,13 +62,6 @@ fn Gold.paint(edit self, dab: Dab) -> ignorable Bool {
 }
 
 fn Gold.scrape(edit self, dab: Dab) -> Bool {
-  claim result == (old @dabs).has(dab)
-  claim if result {
-    @pot == old @pot + 1 and is_permutation(@dabs + [dab], old @dabs)
-  }
-
-  claim if not result { identical(self, old self) }
-
   index = @dabs.find(dab) else return false
   _ = @dabs.remove(index)
   @pot += 1
@@ -81,6 +70,21 @@ fn Gold.scrape(edit self, dab: Dab) -> Bool {
 
 // Returns false, and changes nothing, if there's no dab to paint with or to scrape off.
 pub fn Gold.make(edit self, move: Move) -> ignorable Bool {
+  claim match move.tool {
+    :brush => result == (old @pot > 0 and is_on_a_seam(move.dab))
+    :scraper => result == (old @dabs).has(move.dab)
+  }
+
+  // One whole dab goes from the pot to the spot, or from the spot to the pot, and no other moves.
+  claim if result {
+    match move.tool {
+      :brush => @pot == old @pot - 1 and @dabs == old @dabs + [move.dab]
+      :scraper => @pot == old @pot + 1 and is_permutation(@dabs + [move.dab], old @dabs)
+    }
+  }
+
+  claim if not result { identical(self, old self) }
+
   match move.tool {
     :brush => @paint(move.dab)
     :scraper => @scrape(move.dab)
