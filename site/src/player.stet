@@ -37,6 +37,9 @@ task follow_the_gold {
 }
 
 fn feel(bowl: Bowl, touch: Touch) {
+  // The speaker is sent each touch that the picture is given.
+  claim speaker.send(bowl: bowl, touch: touch) called
+
   catch_up()
   @chorus.feel(bowl, touch)
   speaker.send(bowl, touch)

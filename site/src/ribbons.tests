@@ -29,3 +29,11 @@ test "the playhead crosses a bar in a bar's time" {
   x = tab.attribute(css(".playhead"), "x")?.to_float() else panic("only Dusk has a playhead")
   expect x.is_near(198.5, 2.0)
 }
+
+test "playing all three starts the pulses afresh" {
+  tab = open_tab("/")
+  tab.click("Rub Dusk")
+  wait(1s)
+  tab.click("Play all three")
+  expect tab.count(css(".playhead[x='-1.5']")) == 3
+}

@@ -17,3 +17,10 @@ test "the still points are drawn where the gold puts them, and an even bowl has 
   expect tab.count(css(".dusk .still-point[transform='translate(-125 -64)']")) == 1
   expect tab.count(css(".still-point")) == 8
 }
+
+// At 305° and 1.04 of the rim's radius.
+test "the petals close in on the rim at a still point" {
+  tab = open_tab("/")
+  keep_gold(tab, heaped_on_dusk(1))
+  expect (tab.attribute(css(".petals"), "d") else "").contains("L -129.5 -66.8 ")
+}

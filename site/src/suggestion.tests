@@ -36,6 +36,8 @@ test "the suggestions lead to the rhythm, which is sung and remembered" {
   tab.reload()
   expect tab.attribute("Steps, 1 : 2 : 3, found", "aria-pressed") == "false"
   expect tab.count(css(".in-time")) == 2 and tab.count(css(".lead.found")) == 0
+  tab.click("Steps, 1 : 2 : 3, found")
+  expect tab.has_text(css(".lead"), "You've found 1 of 6.")
 }
 
 test "each bowl names its target" {

@@ -119,3 +119,18 @@ test "a stroke ends when the bowl loses the focus" {
   point(tab, second_spot)
   expect pot(tab) == 85
 }
+
+test "a heap of eight dabs is twice as wide as one dab" {
+  tab = open_tab("/")
+  keep_gold(tab, heaped_on_dusk(1))
+  expect tab.attribute(css(".heap"), "r") == "4.8"
+  keep_gold(tab, heaped_on_dusk(8))
+  expect tab.attribute(css(".heap"), "r") == "9.6"
+}
+
+test "a bowl goes on singing while it's painted" {
+  tab = open_tab("/")
+  tab.click("Rub Dusk")
+  helpers.press(tab, second_spot)
+  expect rates(tab)[0] == "43.9" and tab.attribute("Rub Dusk", "aria-pressed") == "true"
+}
