@@ -1,0 +1,129 @@
+// Opens the built site in Chromium, on the real clock, and works it with real clicks and keys.
+import { spawn } from "node:child_process";
+import { once } from "node:events";
+import { mkdtemp, readFile, rm } from "node:fs/promises";
+import { createServer } from "node:http";
+import { tmpdir } from "node:os";
+import { extname, join } from "node:path";
+import { setTimeout as sleep } from "node:timers/promises";
+
+const types = { ".html": "text/html", ".js": "text/javascript" };
+
+// The page's content policy loads scripts only from its own site, so the recorder is served there.
+async function serveSite() {
+  const server = createServer(async (request, reply) => {
+    const { pathname } = new URL(request.url, "http://localhost");
+    const path = pathname === "/" ? "/index.html" : pathname;
+    const folder = path === "/recorder.js" ? import.meta.dirname : process.env.SITE;
+    const body = await readFile(join(folder, path)).catch(() => null);
+    reply.writeHead(body ? 200 : 404, { "content-type": types[extname(path)] ?? "text/plain" });
+    reply.end(body);
+  });
+  await once(server.listen(0, "127.0.0.1"), "listening");
+  return server;
+}
+
+// Chromium takes commands on one pipe and answers on another, and quits when they close.
+function startChromium(profile) {
+  const flags = [
+    "--headless",
+    "--remote-debugging-pipe",
+    "--mute-audio",
+    "--autoplay-policy=document-user-activation-required",
+    "--disable-background-networking",
+    `--user-data-dir=${profile}`,
+    ...(process.env.STET_NO_BROWSER_SANDBOX ? ["--no-sandbox"] : []),
+  ];
+  const program = process.env.CHROME_PATH ?? "chromium";
+  const child = spawn(program, flags, { stdio: ["ignore", "ignore", "ignore", "pipe", "pipe"] });
+  const waiting = new Map();
+  let sent = 0;
+  let unread = "";
+  child.stdio[4].setEncoding("utf8").on("data", (text) => {
+    const messages = (unread + text).split("\0");
+    unread = messages.pop();
+    for (const message of messages.map((json) => JSON.parse(json))) waiting.get(message.id)?.(message);
+  });
+
+  async function send(method, params = {}, sessionId) {
+    const id = ++sent;
+    child.stdio[3].write(JSON.stringify({ id, method, params, sessionId }) + "\0");
+    const { result, error } = await new Promise((resolve) => waiting.set(id, resolve));
+    if (error) throw new Error(`${method}: ${error.message}`);
+    return result;
+  }
+
+  async function quit() {
+    await Promise.all([once(child, "exit"), send("Browser.close")]);
+  }
+
+  return { send, quit };
+}
+
+export async function until(what, condition) {
+  const deadline = Date.now() + 20_000;
+  while (!(await condition())) {
+    if (Date.now() > deadline) throw new Error(`gave up waiting until ${what}`);
+    await sleep(20);
+  }
+}
+
+class Page {
+  constructor(send) {
+    this.send = send;
+  }
+
+  // Calls a function in the page. It can't see this script's variables, only its arguments.
+  async run(code, ...args) {
+    const { result, exceptionDetails } = await this.send("Runtime.evaluate", {
+      expression: `(${code})(...${JSON.stringify(args)})`,
+      awaitPromise: true,
+      returnByValue: true,
+    });
+    if (exceptionDetails) throw new Error(exceptionDetails.exception.description);
+    return result.value;
+  }
+
+  text(selector) {
+    return this.run((it) => document.querySelector(it)?.textContent ?? null, selector);
+  }
+
+  async click(selector) {
+    const place = await this.run((it) => {
+      const element = document.querySelector(it);
+      element.scrollIntoView({ block: "center", behavior: "instant" });
+      const box = element.getBoundingClientRect();
+      return { x: box.x + box.width / 2, y: box.y + box.height / 2 };
+    }, selector);
+    for (const type of ["mousePressed", "mouseReleased"]) {
+      await this.send("Input.dispatchMouseEvent", { type, ...place, button: "left", clickCount: 1 });
+    }
+  }
+
+  async press(letter) {
+    const capital = letter.toUpperCase();
+    const key = { key: letter, code: `Key${capital}`, windowsVirtualKeyCode: capital.charCodeAt(0) };
+    for (const type of ["keyDown", "keyUp"]) await this.send("Input.dispatchKeyEvent", { type, ...key });
+  }
+}
+
+// Gives `steps` a first visit to the page. The script `prepare` runs there before the page's own.
+export async function visit(prepare, steps) {
+  const profile = await mkdtemp(join(tmpdir(), "bowls-"));
+  const server = await serveSite();
+  const browser = startChromium(profile);
+  try {
+    const { targetId } = await browser.send("Target.createTarget", { url: "about:blank" });
+    const { sessionId } = await browser.send("Target.attachToTarget", { targetId, flatten: true });
+    const page = new Page((method, params) => browser.send(method, params, sessionId));
+    await page.send("Page.enable");
+    await page.send("Page.addScriptToEvaluateOnNewDocument", { source: prepare });
+    await page.send("Page.navigate", { url: `http://127.0.0.1:${server.address().port}/` });
+    await until("the page has loaded", () => page.run(() => document.readyState === "complete"));
+    await steps(page);
+  } finally {
+    await browser.quit();
+    server.close();
+    await rm(profile, { recursive: true, force: true, maxRetries: 5 });
+  }
+}
