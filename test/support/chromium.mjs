@@ -69,8 +69,14 @@ export async function until(what, condition) {
 }
 
 class Page {
-  constructor(send) {
+  constructor(send, url) {
     this.send = send;
+    this.url = url;
+  }
+
+  async load() {
+    await this.send("Page.navigate", { url: this.url });
+    await until("the page has loaded", () => this.run(() => document.readyState === "complete"));
   }
 
   // Calls a function in the page. It can't see this script's variables, only its arguments.
@@ -115,11 +121,11 @@ export async function visit(prepare, steps) {
   try {
     const { targetId } = await browser.send("Target.createTarget", { url: "about:blank" });
     const { sessionId } = await browser.send("Target.attachToTarget", { targetId, flatten: true });
-    const page = new Page((method, params) => browser.send(method, params, sessionId));
+    const url = `http://127.0.0.1:${server.address().port}/`;
+    const page = new Page((method, params) => browser.send(method, params, sessionId), url);
     await page.send("Page.enable");
     await page.send("Page.addScriptToEvaluateOnNewDocument", { source: prepare });
-    await page.send("Page.navigate", { url: `http://127.0.0.1:${server.address().port}/` });
-    await until("the page has loaded", () => page.run(() => document.readyState === "complete"));
+    await page.load();
     await steps(page);
   } finally {
     await browser.quit();
