@@ -36,6 +36,14 @@ task follow_the_gold {
   for bowl in Bowl.all { feel(bowl, :retune(bench.gold.rate(bowl))) }
 }
 
+// The picture goes on while the sound is loading or has been taken away, so the sound falls behind.
+task bring_the_sound_up_to_date {
+  run while speaker.is_playing
+
+  catch_up()
+  for bowl in Bowl.all { feel(bowl, :rejoin(@chorus.ring(bowl))) }
+}
+
 fn feel(bowl: Bowl, touch: Touch) {
   // The speaker is sent each touch that the picture is given.
   claim speaker.send(bowl: bowl, touch: touch) called

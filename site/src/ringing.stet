@@ -4,8 +4,14 @@ import math { pi }
 import ./bowls { Bowl }
 import ./pulse { Rate, per_second }
 
-// Forces and strengths run from 0 to 1. Rubbing with no strength lifts the stick.
-pub type Touch = strike(force: F64, high_share: F64) | rub(strength: F64) | retune(Rate) | hush
+// Forces and strengths run from 0 to 1. Rubbing with no strength lifts the stick. A chorus that has
+// stood still is told to rejoin the other, and takes up that one's ring.
+pub type Touch =
+  | strike(force: F64, high_share: F64)
+  | rub(strength: F64)
+  | retune(Rate)
+  | hush
+  | rejoin(Ring)
 
 pub type Ring {
   pub readonly bowl: Bowl,
@@ -57,6 +63,7 @@ fn Ring.feel(edit self, touch: Touch) {
       @rubbing = 0.0
       @is_hushed = true
     }
+    :rejoin(ring) => self = Ring { ..ring, bowl: @bowl }
   }
 }
 

@@ -38,3 +38,10 @@ test "many short steps come to the same as one long one" {
   at_once = dusk_after(touches, 3.3)
   expect ring.level.is_near(at_once.level, 1e-9) and ring.swell().is_near(at_once.swell(), 1e-9)
 }
+
+test "a ring that has stood still rejoins one that went on" {
+  went_on = dusk_after([full_strike, :rub(0.8), :hush], 0.2)
+  var stood_still = dusk_after([:strike(0.5, 0.0), :retune(0)], 0.0)
+  stood_still.feel(:rejoin(went_on))
+  expect stood_still == went_on
+}

@@ -11,6 +11,9 @@ var unheard: List<(Bowl, Touch)> = []
 
 pub var is_unavailable = false
 
+// The synthesizer's time passes only while this is true.
+pub var is_playing = false
+
 pub fn send(bowl: Bowl, touch: Touch) {
   if not @is_unavailable { @unheard.push((bowl, touch)) }
 }
@@ -47,6 +50,8 @@ task play {
   }
 
   node.connect(audio.destination)
+  @is_playing = audio.state == :running
+  audio.on_statechange(_ => @is_playing = audio.state == :running)
   loop {
     await until not @unheard.is_empty()
     touches = replace(edit @unheard, [])
