@@ -13,6 +13,9 @@ import ./ribbons { Ribbons }
 import ./speaker
 import ./station { Station }
 
+// Nothing is sent to the speaker behind the picture's back.
+claim never uses speaker.send except [player.feel]
+
 view Page() {
   var keys = shortcuts.Listener()
   var shows_help = false

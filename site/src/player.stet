@@ -45,8 +45,9 @@ task bring_the_sound_up_to_date {
 }
 
 fn feel(bowl: Bowl, touch: Touch) {
-  // The speaker is sent each touch that the picture is given.
-  claim speaker.send(bowl: bowl, touch: touch) called
+  // The speaker is sent each touch that the picture is given, and nothing else.
+  claim speaker.send(bowl: bowl, touch: touch) called and speaker.send.calls.size == 1
+  claim Chorus.feel(bowl: bowl, touch: touch) called and Chorus.feel.calls.size == 1
 
   catch_up()
   @chorus.feel(bowl, touch)

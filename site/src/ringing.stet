@@ -45,7 +45,19 @@ pub fn Ring.swell(self) -> F64 {
 
 pub fn Ring.is_pulsing(self) -> Bool { @is_sounding() and @rate > 0 and 0.0 < @high_share < 1.0 }
 
+// However a bowl is played, it keeps the rate that it was last given.
+pub spec fn rate_after(rate: Rate, touch: Touch) -> Rate {
+  match touch {
+    :retune(new_rate) => new_rate
+    :rejoin(ring) => ring.rate
+    :strike(_, _) | :rub(_) | :hush => rate
+  }
+}
+
 fn Ring.feel(edit self, touch: Touch) {
+  claim @bowl == old @bowl
+  claim @rate == rate_after(old @rate, touch)
+
   match touch {
     :strike(force, high_share) => {
       level = max(@level, force)
@@ -69,6 +81,8 @@ fn Ring.feel(edit self, touch: Touch) {
 
 // One long step comes to the same as many short ones, so the two choruses stay together.
 fn Ring.advance(edit self, seconds: F64) {
+  claim @bowl == old @bowl and @rate == old @rate
+
   if @rate > 0 { @pulses += per_second(@rate) * seconds }
   fade = if @is_hushed { hush_seconds } else { @bowl.fade }
   @clang = approach(@clang, 0.0, seconds / min(fade, clang_seconds))
@@ -89,12 +103,26 @@ fn Ring.advance(edit self, seconds: F64) {
 fn approach(from: F64, to: F64, time: F64) -> F64 { to + (from - to) * (-time).exp() }
 
 pub type Chorus { pub readonly rings: List<Ring> }
+  // Each bowl has one ring, in its own place.
+  claim @rings.size == 3 and every bowl: Bowl { @rings[Int(bowl)].bowl == bowl }
 
 pub fn Chorus.new() -> Chorus { Chorus { rings: Bowl.all.map(bowl => Ring { bowl }) } }
 pub fn Chorus.ring(self, bowl: Bowl) -> Ring { @rings[Int(bowl)] }
 pub fn Chorus.is_sounding(self) -> Bool { @rings.any(ring => ring.is_sounding()) }
-pub fn Chorus.feel(edit self, bowl: Bowl, touch: Touch) { @rings[Int(bowl)].feel(touch) }
+
+pub fn Chorus.feel(edit self, bowl: Bowl, touch: Touch) {
+  claim @ring(bowl).rate == rate_after((old self).ring(bowl).rate, touch)
+
+  // A touch on one bowl leaves the others just as they were.
+  claim every other: Bowl {
+    other == bowl or identical(@ring(other), (old self).ring(other))
+  }
+
+  @rings[Int(bowl)].feel(touch)
+}
 
 pub fn Chorus.advance(edit self, seconds: F64) {
+  claim every bowl: Bowl { @ring(bowl).rate == (old self).ring(bowl).rate }
+
   for edit ring in @rings { ring.advance(seconds) }
 }

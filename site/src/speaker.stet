@@ -15,6 +15,9 @@ pub var is_unavailable = false
 pub var is_playing = false
 
 pub fn send(bowl: Bowl, touch: Touch) {
+  // No touch is dropped, changed or put out of order, unless there's no sound at all.
+  claim if not @is_unavailable { identical(@unheard, old @unheard + [(bowl, touch)]) }
+
   if not @is_unavailable { @unheard.push((bowl, touch)) }
 }
 
@@ -55,6 +58,12 @@ task play {
   loop {
     await until not @unheard.is_empty()
     touches = replace(edit @unheard, [])
-    await kept.run((edit it) => for (bowl, touch) in touches { it.feel(bowl, touch) })
+    await kept.run((edit it) => {
+      // Each touch is passed on once, to the bowl that it was meant for.
+      claim Synth.feel.calls.size == touches.size
+      claim every sent in touches { Synth.feel(bowl: sent.0, touch: sent.1) called }
+
+      for (bowl, touch) in touches { it.feel(bowl, touch) }
+    })
   }
 }

@@ -58,10 +58,20 @@ pub fn Synth.new(take chorus: Chorus, sample_rate: F64) -> Synth {
   Synth { chorus, sample_rate, voices }
 }
 
-pub fn Synth.feel(edit self, bowl: Bowl, touch: Touch) { @chorus.feel(bowl, touch) }
+// This and `fill` run on the audio thread, where a panic would silence the page until it's
+// reloaded.
+pub fn Synth.feel(edit self, bowl: Bowl, touch: Touch) {
+  claim never panics
+  claim Chorus.feel(bowl: bowl, touch: touch) called and Chorus.feel.calls.size == 1
+
+  @chorus.feel(bowl, touch)
+}
 
 // The block's samples alternate between left and right.
 pub fn Synth.fill(edit self, edit block: [F32]) {
+  claim never panics
+  claim terminates
+
   block.fill(0.0)
   @chorus.advance(F64(block.size / 2) / @sample_rate)
   for edit voice in @voices {

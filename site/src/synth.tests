@@ -4,21 +4,22 @@ import ./pulse
 
 const sample_rate = 16_000
 
-// The left channel.
-fn record(edit synth: Synth, seconds: Int) -> List<F64> {
+type Side = left | right
+
+fn record(edit synth: Synth, seconds: Int, side: Side = :left) -> List<F64> {
   var block = List.filled(256, F32(0.0)), samples = List<F64>()
   for _ in 0..seconds * sample_rate / 128 {
     synth.fill(edit block)
-    for frame in 0..128 { samples.push(F64(block[2 * frame])) }
+    for frame in 0..128 { samples.push(F64(block[2 * frame + Int(side)])) }
   }
 
   samples
 }
 
-fn play(bowl: Bowl, touches: [Touch], seconds: Int) -> List<F64> {
+fn play(bowl: Bowl, touches: [Touch], seconds: Int, side: Side = :left) -> List<F64> {
   var synth = Synth(Chorus(), F64(sample_rate))
   for touch in touches { synth.feel(bowl, touch) }
-  record(edit synth, seconds)
+  record(edit synth, seconds, side: side)
 }
 
 // The loudness of each tenth of a second. The window tapers, so that the note itself doesn't ripple
@@ -60,14 +61,36 @@ fn strength_at(samples: [F64], hertz: F64) -> F64 {
 test "a bowl is heard to pulse at its rate, whether it's struck or rubbed" {
   bowl = each(Bowl.all)
   touch = each(Touch.strike(1.0, 0.5), Touch.rub(0.8))
-  expect count_pulses(play(bowl, [:retune(480), touch], 5)) == 4
-  expect count_pulses(play(bowl, [:retune(1200), touch], 5)) == 10
+  side = each(Side.all)
+  expect count_pulses(play(bowl, [:retune(480), touch], 5, side: side)) == 4
+  expect count_pulses(play(bowl, [:retune(1200), touch], 5, side: side)) == 10
 }
 
 test "the sound has the two pitches that the page names" {
   samples = play(:dusk, [:retune(1200), :rub(0.8)], 8)[4 * sample_rate..]
   expect strength_at(samples, 220.0) > 0.03 and strength_at(samples, 218.0) > 0.03
   expect strength_at(samples, 219.0) < 0.001 and strength_at(samples, 222.0) < 0.001
+}
+
+test "each bowl has its own note, and is heard from where it stands" {
+  (bowl, note, right_share) =
+    each((Bowl.dusk, 220.0, 0.3), (:tide, 330.0, 0.5), (:frost, 495.0, 0.7))
+  left = play(bowl, [:strike(1.0, 0.5)], 1)
+  right = play(bowl, [:strike(1.0, 0.5)], 1, side: :right)
+  for other in [220.0, 330.0, 495.0] {
+    if other != note {
+      expect strength_at(left, other) + strength_at(right, other) < 0.001
+    }
+  }
+
+  (on_left, on_right) = (strength_at(left, note).powi(2), strength_at(right, note).powi(2))
+  expect on_left > 0.001 and (on_right / (on_left + on_right)).is_near(right_share, 0.001)
+}
+
+test "a still point on the heavy side has the low pitch, and the next one has the high pitch" {
+  (high_share, heard, unheard) = each((0.0, 218.0, 220.0), (1.0, 220.0, 218.0))
+  samples = play(:dusk, [:retune(1200), :strike(1.0, high_share)], 2)
+  expect strength_at(samples, heard) > 0.05 and strength_at(samples, unheard) < 0.002
 }
 
 test "an even bowl sounds, and never pulses" {
@@ -87,12 +110,31 @@ test "a strike on a still point has no pulse, and one between them has" {
 }
 
 test "the bowls are silent until they're touched, and never clip" {
+  side = each(Side.all)
   var synth = Synth(Chorus(), F64(sample_rate))
-  expect record(edit synth, 1).all(sample => sample == 0.0)
+  expect record(edit synth, 1, side: side).all(sample => sample == 0.0)
   for bowl in Bowl.all {
     synth.feel(bowl, :strike(1.0, 0.5))
     synth.feel(bowl, :rub(1.0))
   }
 
-  expect record(edit synth, 2).all(sample => sample.abs() < 1.0)
+  expect record(edit synth, 2, side: side).all(sample => sample.abs() < 1.0)
+}
+
+type Playing = strike(force: u8, high_share: u8) | rub(strength: u8) | retune(u16) | hush
+
+// Such a sample would be a click at best, and one that isn't a number can silence the browser.
+test "no way of playing takes a sample out of range" (steps: List<(Bowl, Playing)>) {
+  var synth = Synth(Chorus(), F64(sample_rate)), block = List.filled(256, F32(0.0))
+  for (bowl, playing) in steps {
+    match playing {
+      :strike(force, share) => synth.feel(bowl, :strike(F64(force) / 255.0, F64(share) / 255.0))
+      :rub(strength) => synth.feel(bowl, :rub(F64(strength) / 255.0))
+      :retune(rate) => synth.feel(bowl, :retune(rate))
+      :hush => synth.feel(bowl, :hush)
+    }
+
+    synth.fill(edit block)
+    expect block.all(sample => sample.abs() < 1.0)
+  }
 }
