@@ -43,10 +43,17 @@ fn wave(half_wave: [Int], bearing: Bearing) -> Int {
 fn pull_along(dab: Spot) -> Int { leverage(dab.reach) * wave(cosines, dab.bearing) }
 fn pull_across(dab: Spot) -> Int { leverage(dab.reach) * wave(sines, dab.bearing) }
 
+spec fn squared(n: Int) -> Int { n * n }
+
 // How fast a bowl pulses, given the spot of each dab on it.
 pub fn rate(dabs: [Spot]) -> Rate {
   claim if dabs.is_empty() { result == 0 }
   claim if dabs.sum(pull_along) == 0 and dabs.sum(pull_across) == 0 { result == 0 }
+
+  // It's the length of the total pull, to the nearest whole number.
+  spec length_squared = squared(dabs.sum(pull_along)) + squared(dabs.sum(pull_across))
+  claim length_squared < squared(wave_height * result + wave_height / 2)
+  claim result == 0 or squared(wave_height * result - wave_height / 2) <= length_squared
 
   (along, across) = (dabs.sum(pull_along), dabs.sum(pull_across))
   ((along * along + across * across).isqrt() + wave_height / 2) / wave_height
@@ -81,9 +88,9 @@ pub fn high_share(heavy_side: F64, bearing: F64) -> F64 {
 
 fn turned_an_eighth(dab: Spot) -> Spot { Spot { ..dab, bearing: (dab.bearing + 45) % 360 } }
 
-// A perfectly even bowl looks the same however it's turned. This asks for less: only that its gold
-// looks the same after an eighth of a turn.
-pub proof fn an_even_bowl_never_pulses(dabs: [Spot]) {
+// Gold that looks the same after an eighth of a turn never pulses. That's true of a whole ring of
+// gold, but not of every even spacing of dabs, which pulse.tests goes through one by one.
+pub proof fn eightfold_gold_never_pulses(dabs: [Spot]) {
   require is_permutation(dabs.map(turned_an_eighth), dabs)
 
   claim rate(dabs) == 0

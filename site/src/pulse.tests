@@ -11,10 +11,19 @@ test "dabs a quarter turn apart add up, and dabs an eighth apart cancel" (bearin
   expect rate([at(bearing), at((bearing + 45) % 360)]) == 0
 }
 
-test "dabs that are evenly spaced never pulse, unless there are two or four" (reach: Reach) {
-  count = each(3, 5, 6, 8, 9, 10, 12, 15, 360)
-  dabs = List.filled_by(count, i => at(i * 360 / count, reach: reach))
-  expect rate(dabs) == 0 and heavy_side(dabs) is none
+// This is every way to space dabs evenly round a circle, on whole degrees.
+test "dabs that are evenly spaced never pulse, unless there are one, two or four" {
+  for count in 1..=360 {
+    if 360 % count != 0 { continue }
+    gap = 360 / count
+    for first in 0..gap {
+      for reach in 0..=100 {
+        dabs = List.filled_by(count, i => at(first + i * gap, reach: reach))
+        expected = if count is 1 | 2 | 4 { count * (reach.pow(3) / 5300) } else { 0 }
+        expect rate(dabs) == expected and (heavy_side(dabs) is none) == (expected == 0)
+      }
+    }
+  }
 }
 
 // The textbook formula, with no table.
@@ -37,6 +46,14 @@ test "the rate is the textbook's, but for rounding" (dabs: List<Spot>) {
 test "one dab's heavy side is where it lies" {
   side = heavy_side([at(200)]) else panic("it pulses")
   expect side.is_near(20.0, 0.01)
+}
+
+// The dab weighs 120, and lies up to half a degree off. Both rates are rounded.
+test "the heavy side is where one more dab adds its whole weight" (dabs: List<Spot>) {
+  side = heavy_side(dabs) else return
+  expect 0.0 <= side < 90.0
+  nearest = side.round().to_int_clamped(0, 90)
+  expect 118 <= rate(dabs + [at(nearest)]) - rate(dabs) <= 121
 }
 
 expect still_points(65.0) == [20.0, 65.0, 110.0, 155.0, 200.0, 245.0, 290.0, 335.0]
