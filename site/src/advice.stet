@@ -7,7 +7,11 @@ import ./rhythms { is_in_time }
 // A bowl is stuck when it's out of time, and no one dab would help.
 pub type Advice = in_time | make(Move) | stuck
 
-fn miss(gold: Gold, bowl: Bowl, target: Rate) -> Int { (gold.rate(bowl) - target).abs() }
+fn miss(gold: Gold, bowl: Bowl, target: Rate) -> Int {
+  claim result == max(gold.rate(bowl) - target, target - gold.rate(bowl))
+
+  (gold.rate(bowl) - target).abs()
+}
 
 // Scrapes come first so that they win a tie, which leaves more in the pot.
 fn moves_on(bowl: Bowl) -> List<Move> {
@@ -44,6 +48,7 @@ pub fn advise(gold: Gold, bowl: Bowl, target: Rate) -> Advice {
   }
 
   claim (result is :in_time) == is_in_time(gold.rate(bowl), target)
+  claim terminates
 
   if is_in_time(gold.rate(bowl), target) { return :in_time }
   var advice = Advice.stuck, least_miss = miss(gold, bowl, target)

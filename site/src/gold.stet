@@ -21,10 +21,18 @@ pub type Gold { pub readonly pot: Size, pub readonly dabs: List<Dab> }
 
 pub Gold is Json
 
-fn is_on_a_seam(dab: Dab) -> Bool { dab.bowl.spots().has(dab.spot) }
+fn is_on_a_seam(dab: Dab) -> Bool {
+  claim result == any spot in dab.bowl.spots() { spot == dab.spot }
+
+  dab.bowl.spots().has(dab.spot)
+}
 
 // All the gold is in the pot.
-pub fn Gold.new() -> Gold { Gold { pot: all_dabs, dabs: [] } }
+pub fn Gold.new() -> Gold {
+  claim result.pot == 108 and result.dabs.is_empty()
+
+  Gold { pot: all_dabs, dabs: [] }
+}
 
 // The bowls as their mender left them, with a dab on every fourth spot.
 pub fn Gold.as_mended() -> Gold {
@@ -49,10 +57,19 @@ pub fn Gold.on(self, bowl: Bowl) -> List<Spot> {
 pub fn Gold.rate(self, bowl: Bowl) -> Rate {
   claim if not @dabs.any(dab => dab.bowl == bowl) { result == 0 }
 
+  // Every dab on this bowl counts, and none on another.
+  claim result == pulse.rate(@dabs.filter(dab => dab.bowl == bowl).map(dab => dab.spot))
+  claim terminates
+
   pulse.rate(@on(bowl))
 }
 
-pub fn Gold.heavy_side(self, bowl: Bowl) -> F64? { pulse.heavy_side(@on(bowl)) }
+pub fn Gold.heavy_side(self, bowl: Bowl) -> F64? {
+  // A bowl has still points to draw exactly when it pulses.
+  claim (result is none) == (@rate(bowl) == 0)
+
+  pulse.heavy_side(@on(bowl))
+}
 
 fn Gold.paint(edit self, dab: Dab) -> ignorable Bool {
   if @pot == 0 or not is_on_a_seam(dab) { return false }
@@ -62,6 +79,8 @@ fn Gold.paint(edit self, dab: Dab) -> ignorable Bool {
 }
 
 fn Gold.scrape(edit self, dab: Dab) -> Bool {
+  claim every other: Bowl { other == dab.bowl or @on(other) == (old self).on(other) }
+
   index = @dabs.find(dab) else return false
   _ = @dabs.remove(index)
   @pot += 1
@@ -85,6 +104,11 @@ pub fn Gold.make(edit self, move: Move) -> ignorable Bool {
 
   claim if not result { identical(self, old self) }
 
+  // Work on one bowl never puts another out of time.
+  claim every other: Bowl {
+    other == move.dab.bowl or @rate(other) == (old self).rate(other)
+  }
+
   match move.tool {
     :brush => @paint(move.dab)
     :scraper => @scrape(move.dab)
@@ -93,6 +117,13 @@ pub fn Gold.make(edit self, move: Move) -> ignorable Bool {
 
 // The gold as a move would leave it.
 pub fn Gold.after(self, move: Move) -> Gold {
+  // Suggestions are judged by this, so it has to be just what making the move does.
+  claim match move.tool {
+    :brush if @pot > 0 and is_on_a_seam(move.dab) => result.dabs == @dabs + [move.dab]
+    :scraper if @dabs.has(move.dab) => is_permutation(result.dabs + [move.dab], @dabs)
+    else => identical(result, self)
+  }
+
   var gold = copy self
   gold.make(move)
   gold

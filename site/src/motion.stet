@@ -9,9 +9,15 @@ import ./ringing { Ring }
 const ripples = 2
 
 // Light that flashes over three times a second can harm some people, so it's held steady.
-fn shows_pulse(ring: Ring) -> Bool { ring.is_pulsing() and per_second(ring.rate) <= 3.0 }
+fn shows_pulse(ring: Ring) -> Bool {
+  claim result == (ring.is_pulsing() and ring.rate <= 1800)
+
+  ring.is_pulsing() and per_second(ring.rate) <= 3.0
+}
 
 fn brightness(ring: Ring) -> F64 {
+  claim if ring.rate == 0 or ring.rate > 1800 { identical(result, ring.level * 1.0) }
+
   ring.level * if shows_pulse(ring) { ring.swell() } else { 1.0 }
 }
 

@@ -37,7 +37,16 @@ pub fn is_in_time(rate: Rate, target: Rate) -> Bool {
   (rate - target).abs() <= tolerance
 }
 
+// The targets stand in the ratio that's shown, and a bowl that doesn't pulse is never in time.
+claim every rhythm: Rhythm {
+  rhythm.target(:dusk) * rhythm.tide == rhythm.target(:tide) * rhythm.dusk
+    and rhythm.target(:dusk) * rhythm.frost == rhythm.target(:frost) * rhythm.dusk
+    and every bowl: Bowl { not is_in_time(0, rhythm.target(bowl)) }
+}
+
 pub fn Rhythm.is_kept_by(self, gold: Gold) -> Bool {
+  claim result == every bowl: Bowl { (gold.rate(bowl) - @target(bowl)).abs() <= 3 }
+
   Bowl.all.all(bowl => is_in_time(gold.rate(bowl), @target(bowl)))
 }
 
