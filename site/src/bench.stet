@@ -40,9 +40,15 @@ pub fn choose(rhythm: Rhythm) {
   })
 }
 
+// News of another tab's save takes a moment to arrive, so a change starts by looking for one.
+fn latest_gold() -> Gold {
+  @saved.read_again()
+  @gold
+}
+
 // Returns false if there's no dab to paint with or to scrape off.
 pub fn make(move: Move) -> Bool {
-  before = @gold
+  before = latest_gold()
   @saved.change(it => {
     it.gold.make(move)
     it.note_any_find()
@@ -54,17 +60,19 @@ pub fn make(move: Move) -> Bool {
 }
 
 pub fn scrape_bare(bowl: Bowl) {
-  @history.record(@gold)
+  before = latest_gold()
+  @history.record(before)
   @saved.change(it => it.gold.scrape_bare(bowl))
 }
 
 pub fn start_over() {
-  @history.record(@gold)
+  before = latest_gold()
+  @history.record(before)
   put_back(Gold.as_mended())
 }
 
 pub fn undo_last() {
-  var earlier = copy @gold
+  var earlier = latest_gold()
   if @history.undo(edit earlier) { put_back(earlier) }
 }
 

@@ -1,5 +1,5 @@
 import test_tabs { css, open_tab, wait }
-import ./helpers { captions, outer_spot, pot, press, rates, second_spot }
+import ./helpers { captions, heaped_on_dusk, keep_gold, outer_spot, pot, press, rates, second_spot }
 
 with test_tabs
 
@@ -36,6 +36,32 @@ test "two tabs share one pot, which outlasts a reload" {
   expect pot(first) == 84 and pot(second) == 84 and first.is_disabled("Undo")
   first.reload()
   expect rates(first)[0] == "55.2"
+}
+
+test "Undo takes back just this tab's change, even if another tab's came a moment before" {
+  tab = open_tab("/")
+  keep_gold(tab, heaped_on_dusk(1))
+  keep_gold(tab, heaped_on_dusk(3), is_heard: false)
+  change = each("a dab", "Scrape Dusk bare", "Start over")
+  if change == "a dab" { press(tab, second_spot) } else { tab.click(change) }
+  tab.click("Undo")
+  expect pot(tab) == 105 and tab.is_disabled("Undo")
+}
+
+test "Undo doesn't take back what another tab did a moment ago" {
+  tab = open_tab("/")
+  press(tab, second_spot)
+  keep_gold(tab, heaped_on_dusk(3), is_heard: false)
+  tab.click("Undo")
+  expect pot(tab) == 105 and tab.is_disabled("Undo")
+}
+
+test "a dab is refused, and says so, if another tab emptied the pot a moment ago" {
+  tab = open_tab("/")
+  keep_gold(tab, heaped_on_dusk(108), is_heard: false)
+  press(tab, second_spot)
+  expect tab.is_visible("The pot is empty. Scrape some gold off to use it again.")
+  expect pot(tab) == 0 and tab.is_disabled("Undo")
 }
 
 test "saved gold that doesn't add up is set aside" {

@@ -42,7 +42,7 @@ pub fn heaped_on_dusk(dabs: Int) -> Gold {
   gold
 }
 
-// Saves gold, as another tab would.
-pub fn keep_gold(tab: BrowserTab, gold: Gold) {
-  tab.store(:local, "work", "\{\"gold\":{json.encode(gold)}}")
+// Saves gold, as another tab would. The news of that takes a moment, so this tab may not have heard.
+pub fn keep_gold(tab: BrowserTab, gold: Gold, is_heard: Bool = true) {
+  tab.store(:local, "work", "\{\"gold\":{json.encode(gold)}}", is_heard: is_heard)
 }
