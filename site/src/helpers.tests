@@ -26,6 +26,11 @@ pub fn captions(tab: BrowserTab) -> List<Text> {
   tab.texts(css(".caption")).filter(text => not text.is_empty())
 }
 
+// Only this bowl has a caption, and these are its words.
+pub fn only_caption_is(tab: BrowserTab, bowl: Bowl, words: Str) -> Bool {
+  captions(tab) == [words] and tab.texts(css(".{bowl.name} .caption")) == [words]
+}
+
 // The number of dabs in the pot, which has to be the number that's drawn there too.
 pub fn pot(tab: BrowserTab) -> Int {
   beads = tab.count(css(".bead"))
@@ -33,16 +38,21 @@ pub fn pot(tab: BrowserTab) -> Int {
   beads
 }
 
-pub fn heaped_on_dusk(dabs: Int) -> Gold {
+// Each bowl's first spot is by the rim, where a dab is worth 12 pulses a minute. It lies at 305° on
+// Dusk, 342° on Tide and 268° on Frost.
+pub fn heaped_on(bowl: Bowl, dabs: Int) -> Gold {
   var gold = Gold()
   for _ in 0..dabs {
-    gold.make(Move { tool: :brush, dab: Dab { bowl: :dusk, spot: Bowl.dusk.spots()[0] } })
+    gold.make(Move { tool: :brush, dab: Dab { bowl, spot: bowl.spots()[0] } })
   }
 
   gold
 }
 
-// Saves gold, as another tab would. The news of that takes a moment, so this tab may not have heard.
+pub fn heaped_on_dusk(dabs: Int) -> Gold { heaped_on(:dusk, dabs) }
+
+// Saves gold, as another tab would. The news of that takes a moment, so this tab may not have
+// heard.
 pub fn keep_gold(tab: BrowserTab, gold: Gold, is_heard: Bool = true) {
   tab.store(:local, "work", "\{\"gold\":{json.encode(gold)}}", is_heard: is_heard)
 }

@@ -1,5 +1,5 @@
 import test_tabs { css, open_tab, wait }
-import ./helpers { captions }
+import ./helpers { captions, only_caption_is }
 
 with test_tabs
 
@@ -45,4 +45,11 @@ test "a bowl dies away while the tab is hidden" {
   tab.show()
   wait(100ms)
   expect captions(tab).is_empty()
+}
+
+test "a dab taps its own bowl, so that the new pulse is heard" {
+  bowl = each(Bowl.all)
+  tab = open_tab("/")
+  tab.click(css(".{bowl.name} .advice button"))
+  expect only_caption_is(tab, bowl, "Two pitches, beating")
 }

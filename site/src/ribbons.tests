@@ -1,5 +1,5 @@
 import test_tabs { BrowserTab, css, open_tab, wait }
-import ./helpers { heaped_on_dusk, keep_gold }
+import ./helpers { heaped_on, heaped_on_dusk, keep_gold }
 
 with test_tabs
 
@@ -36,4 +36,17 @@ test "playing all three starts the pulses afresh" {
   wait(1s)
   tab.click("Play all three")
   expect tab.count(css(".playhead[x='-1.5']")) == 3
+}
+
+// Lilt wants 48, 72 and 96 pulses a minute. A ribbon pinches shut halfway between two dots.
+test "each ribbon shows its own bowl's pulse, against that bowl's target" {
+  (bowl, dabs, dip) = each((Bowl.dusk, 4, 50), (:tide, 6, 100), (:frost, 8, 25))
+  tab = open_tab("/")
+  keep_gold(tab, heaped_on(bowl, dabs))
+  tab.click("Strike {bowl.title}")
+  expect tab.count(css(".gilded")) == 1 and tab.count(css(".{bowl.name}.gilded .playhead")) == 1
+  for other in Bowl.all {
+    outline = tab.attribute(css(".{other.name} .ribbon"), "d") else ""
+    expect outline.contains("L {dip} 0 ") == (other == bowl)
+  }
 }

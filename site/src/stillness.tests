@@ -1,5 +1,6 @@
 import test_tabs { css, open_tab }
-import ./helpers { heaped_on_dusk, keep_gold }
+import ./helpers { heaped_on, heaped_on_dusk, keep_gold, only_caption_is }
+import ./bowls { Bowl }
 
 with test_tabs
 
@@ -23,4 +24,40 @@ test "the petals close in on the rim at a still point" {
   tab = open_tab("/")
   keep_gold(tab, heaped_on_dusk(1))
   expect (tab.attribute(css(".petals"), "d") else "").contains("L -129.5 -66.8 ")
+}
+
+// Each place is on the rim, beside the bowl's lone dab. Halfway to the next diamond is 22.5° on.
+test "each bowl's diamonds are its own still points, as the caption says and a strike shows" {
+  (bowl, still, between) = each(
+    (Bowl.dusk, (-125, -64), (-82, -94)),
+    (:tide, (-47, -107), (12, -112)),
+    (:frost, (-152, 4), (-142, -39)),
+  )
+
+  tab = open_tab("/")
+  keep_gold(tab, heaped_on(bowl, 1))
+  expect tab.count(css(".{bowl.name} .still-point[transform='translate({still.0} {still.1})']"))
+    == 1
+  expect tab.count(css(".still-point")) == 8
+
+  surface = "{bowl.title} bowl"
+  tab.point_at(surface, F64(between.0), F64(between.1))
+  expect only_caption_is(tab, bowl, "Strike here for a deep pulse")
+  tab.point_at(surface, F64(still.0), F64(still.1))
+  expect only_caption_is(tab, bowl, "A still point: one pitch, no pulse")
+  tab.pointer_down()
+  tab.pointer_up()
+  tab.point_at(surface, F64(between.0), F64(between.1))
+  expect only_caption_is(tab, bowl, "A still point: one pitch, no pulse")
+  tab.pointer_down()
+  expect only_caption_is(tab, bowl, "Two pitches, beating")
+}
+
+test "a bare bowl has no pulse to offer, wherever it's struck" {
+  tab = open_tab("/")
+  tab.click("Scrape Dusk bare")
+  tab.point_at("Dusk bowl", 152.0, 0.0)
+  expect only_caption_is(tab, :dusk, "An even bowl: no pulse anywhere")
+  tab.click("Strike a still point of Dusk")
+  expect only_caption_is(tab, :dusk, "An even bowl: no pulse anywhere") and tab.is_enabled("Hush")
 }

@@ -1,10 +1,15 @@
 // The rates here were worked out apart from the page, by the textbook formula.
-import test_tabs { css, open_tab, wait }
+import test_tabs { BrowserTab, css, open_tab, wait }
 import ./helpers {
-  captions, dusk, heaped_on_dusk, keep_gold, outer_spot, point, pot, rates, second_spot, third_spot,
+  captions, dusk, heaped_on_dusk, keep_gold, only_caption_is, outer_spot, point, pot, rates,
+  second_spot, third_spot,
 }
 
 with test_tabs
+
+fn rubbed(tab: BrowserTab) -> List<Bowl> {
+  Bowl.all.filter(bowl => tab.attribute("Rub {bowl.title}", "aria-pressed") == "true")
+}
 
 test "a dab does what the caption said it would, and scraping it off returns it to the pot" {
   tab = open_tab("/")
@@ -133,4 +138,33 @@ test "a bowl goes on singing while it's painted" {
   tab.click("Rub Dusk")
   helpers.press(tab, second_spot)
   expect rates(tab)[0] == "43.9" and tab.attribute("Rub Dusk", "aria-pressed") == "true"
+}
+
+test "Enter strikes the bowl that has the focus" {
+  bowl = each(Bowl.all)
+  tab = open_tab("/")
+  tab.press_in("{bowl.title} bowl", "enter")
+  expect only_caption_is(tab, bowl, "Two pitches, beating")
+}
+
+test "two fingers rub two bowls at once, and each stops when its own finger does" {
+  tab = open_tab("/")
+  tab.finger_down("Tide bowl", 152.0, 0.0)
+  tab.finger_down("Frost bowl", 152.0, 0.0, finger: 2)
+  tab.finger_move("Tide bowl", 0.0, 112.0)
+  wait(150ms)
+  tab.finger_move("Frost bowl", 0.0, 112.0, finger: 2)
+  expect rubbed(tab) == [Bowl.tide, :frost]
+  wait(150ms)
+  expect rubbed(tab) == [Bowl.frost]
+  wait(150ms)
+  expect rubbed(tab).is_empty()
+}
+
+test "a second finger on a bowl doesn't paint with the first one's stroke" {
+  tab = open_tab("/")
+  tab.finger_down(dusk, outer_spot.0, outer_spot.1)
+  tab.finger_down(dusk, third_spot.0, third_spot.1, finger: 2)
+  tab.finger_move(dusk, second_spot.0, second_spot.1, finger: 2)
+  expect pot(tab) == 85
 }

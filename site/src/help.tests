@@ -1,0 +1,23 @@
+import test_tabs { open_tab, wait }
+import ./helpers { captions, only_caption_is }
+
+with test_tabs
+
+test "each bowl has a key that strikes it, one that rubs it, and one that hushes it" {
+  (bowl, strike, rub) = each((Bowl.dusk, "a", "q"), (:tide, "s", "w"), (:frost, "d", "e"))
+  tab = open_tab("/")
+  tab.set_frame_rate(4)
+  tab.press(strike)
+  expect only_caption_is(tab, bowl, "Two pitches, beating")
+  tab.press(rub)
+  expect only_caption_is(tab, bowl, "Singing")
+  tab.press("h")
+  wait(1s)
+  expect captions(tab).is_empty()
+}
+
+test "the brush's key takes it back from the scraper" {
+  tab = open_tab("/")
+  for key in ["x", "b"] { tab.press(key) }
+  expect tab.attribute("Paint", "aria-pressed") == "true"
+}
