@@ -30,6 +30,9 @@ main > header .row { flex: none; }
 .stations { display: grid; grid-template-columns: repeat(3, 1fr); gap: 1rem; }
 .workbench { display: grid; grid-template-columns: 17rem 1fr auto; gap: 1.25rem 2rem; align-items: center; margin-top: 0.6rem; padding-top: 1.1rem; border-top: 1px solid var(--line); }
 
+/* Notices go over the title, since the tools that they ask for are at the bottom. */
+.toasts { --toasts-inset: 1rem auto auto 1rem; }
+
 @media (max-width: 1050px) {
   main > header { flex-wrap: wrap; }
   .workbench { grid-template-columns: 17rem auto; justify-content: space-between; }

@@ -105,6 +105,19 @@ test "an empty pot paints nothing, and says why" {
   expect tab.is_visible("The pot is empty. Scrape some gold off to use it again.")
 }
 
+test "a notice never covers the tools" {
+  (width, height) = each((390, 800), (768, 1024), (1280, 720))
+  tab = open_tab("/")
+  tab.resize(width, height)
+  keep_gold(tab, heaped_on_dusk(108))
+  tab.press_in(dusk, "right")
+  tab.press("enter")
+  tab.focus("Start over")
+  expect not tab.bounding_box(css(".toast")).overlaps(tab.bounding_box(css(".pot")))
+  for button in ["Scrape", "Start over"] { tab.click(button) }
+  expect pot(tab) == 86
+}
+
 test "the end of a hand's rub doesn't stop a bowl that has since been set singing" {
   tab = open_tab("/")
   point(tab, (152.0, 0.0))
