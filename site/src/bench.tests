@@ -1,4 +1,5 @@
 import test_tabs { css, open_tab, wait }
+import ./gold { Dab }
 import ./helpers { captions, heaped_on_dusk, keep_gold, outer_spot, pot, press, rates, second_spot }
 
 with test_tabs
@@ -62,6 +63,36 @@ test "a dab is refused, and says so, if another tab emptied the pot a moment ago
   press(tab, second_spot)
   expect tab.is_visible("The pot is empty. Scrape some gold off to use it again.")
   expect pot(tab) == 0 and tab.is_disabled("Undo")
+}
+
+// Five dabs by the rim of each bowl make 60 pulses a minute.
+fn in_unison() -> Gold {
+  var heaps = Gold()
+  for bowl in Bowl.all {
+    for _ in 0..5 {
+      heaps.make(Move { tool: :brush, dab: Dab { bowl, spot: bowl.spots()[0] } })
+    }
+  }
+
+  heaps
+}
+
+test "a rhythm is found by choosing it, if the bowls already keep it" {
+  tab = open_tab("/")
+  keep_gold(tab, in_unison())
+  expect tab.count(css("button.found")) == 0
+  tab.click("Unison, 1 : 1 : 1")
+  expect tab.is_visible("Unison, 1 : 1 : 1, found") and tab.count(css("button.found")) == 1
+}
+
+test "a rhythm is found when Undo brings back gold that keeps it" {
+  tab = open_tab("/")
+  keep_gold(tab, in_unison())
+  tab.click("Scrape Frost bare")
+  tab.click("Unison, 1 : 1 : 1")
+  expect tab.count(css("button.found")) == 0
+  tab.click("Undo")
+  expect tab.is_visible("Unison, 1 : 1 : 1, found")
 }
 
 test "saved gold that doesn't add up is set aside" {

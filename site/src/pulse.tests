@@ -67,3 +67,10 @@ test "a still point wakes one pitch, and halfway between two wakes both alike" (
 }
 
 expect high_share(20.0, 110.0) == 0.0 and high_share(20.0, 65.0) == 1.0
+
+// The higher pitch's oval moves the rim by the sine of twice the angle from the heavy side.
+expect high_share(20.0, 35.0).is_near(0.25, 1e-9) and high_share(20.0, 350.0).is_near(0.75, 1e-9)
+
+// The mallet reaches 4° to each side.
+expect high_share(20.0, 24.0) == 0.0 and high_share(20.0, 24.1) > 0.0
+expect high_share(20.0, 61.0) == 1.0 and high_share(20.0, 60.9) < 1.0

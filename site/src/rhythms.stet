@@ -51,5 +51,8 @@ pub fn Rhythm.is_kept_by(self, gold: Gold) -> Bool {
 }
 
 expect Bowl.all.map(bowl => Rhythm.lilt.target(bowl)) == [480, 720, 960]
-expect Rhythm.braid.ratio() == "3 : 4 : 5"
+
+expect Rhythm.all.map(rhythm => rhythm.ratio())
+  == ["1 : 1 : 1", "1 : 2 : 3", "1 : 2 : 4", "2 : 3 : 4", "3 : 4 : 5", "4 : 5 : 6"]
+
 expect not Rhythm.all.any(rhythm => rhythm.is_kept_by(Gold.as_mended()))
