@@ -3,7 +3,7 @@
 import assert from "node:assert/strict";
 import { test } from "node:test";
 import { setTimeout as sleep } from "node:timers/promises";
-import { button, part, untilAudible } from "./support/bowls.mjs";
+import { assertSounding, button, part, untilAudible } from "./support/bowls.mjs";
 import { visit } from "./support/chromium.mjs";
 import { device, listen } from "./support/ear.mjs";
 
@@ -34,6 +34,15 @@ test("a bowl whose sound was taken away for a while comes back as faded as it lo
     await sleep(delay);
     await page.press("b");
     assertAlike(await loudnessForGlow(page), prompt);
+  }));
+
+test("a click gives the sound back, as a key does", () =>
+  visit(device(), async (page) => {
+    await page.click(button("Rub Dusk"));
+    await untilAudible(page);
+    await page.run(() => tapped.suspend());
+    await page.click("h1");
+    await assertSounding(page, ["Dusk"]);
   }));
 
 // The test lets the page's synthesizer load by calling `finishLoading`.

@@ -94,13 +94,17 @@ class Page {
     return this.run((it) => document.querySelector(it)?.textContent ?? null, selector);
   }
 
-  async click(selector) {
-    const place = await this.run((it) => {
+  middleOf(selector) {
+    return this.run((it) => {
       const element = document.querySelector(it);
       element.scrollIntoView({ block: "center", behavior: "instant" });
       const box = element.getBoundingClientRect();
       return { x: box.x + box.width / 2, y: box.y + box.height / 2 };
     }, selector);
+  }
+
+  async click(selector) {
+    const place = await this.middleOf(selector);
     for (const type of ["mousePressed", "mouseReleased"]) {
       await this.send("Input.dispatchMouseEvent", { type, ...place, button: "left", clickCount: 1 });
     }
