@@ -10,11 +10,14 @@ import ./player
 import ./pot { Pot }
 import ./rhythms { Rhythm }
 import ./ribbons { Ribbons }
+import ./ringing
 import ./speaker
 import ./station { Station }
+import ./synth
 
-// Nothing is sent to the speaker behind the picture's back.
+// Neither the sound nor the picture is touched behind the other's back.
 claim never uses speaker.send except [player.feel]
+claim never uses ringing.Chorus.feel except [player.feel, synth.Synth.feel]
 
 view Page() {
   var keys = shortcuts.Listener()
