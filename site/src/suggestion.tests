@@ -59,6 +59,26 @@ test "the mark on the seam is the dab that the button offers" {
   expect tab.texts(css(".dusk .advice")) == ["In time"] and tab.count(css(".dusk .suggested")) == 0
 }
 
+// The ring is centered on (121, 43), and is nearly 10 wide in each direction.
+test "a press on the side of the ring that's toward the rim paints the suggested dab" {
+  tab = open_tab("/")
+  expect tab.attribute(css(".dusk .suggested"), "transform") == "translate(121 43)"
+  press(tab, (129.0, 44.0))
+  expect rates(tab)[0] == "48.1"
+}
+
+test "a press inside the ring takes the suggestion, even where another spot is nearer" {
+  tab = open_tab("/")
+  tab.click("Halves, 1 : 2 : 4")
+  for _ in 0..9 { tab.click(css(".frost .advice button")) }
+  tab.click("Scrape")
+  expect tab.texts(css(".frost .advice")) == ["Scrape the suggested dab → 119.9"]
+  expect tab.attribute(css(".frost .suggested"), "transform") == "translate(36 42)"
+  tab.point_at("Frost bowl", 42.8, 48.1)
+  tab.pointer_down()
+  expect rates(tab)[2] == "119.9"
+}
+
 test "with the pot empty, a bowl is told to give gold up, or that it has to wait for some" {
   tab = open_tab("/")
   keep_gold(tab, heaped_on_dusk(108))

@@ -29,6 +29,18 @@ test "a dab does what the caption said it would, and scraping it off returns it 
   expect tab.is_visible("There's no dab there to scrape off.") and pot(tab) == 86
 }
 
+test "a dab by the near rim is scraped off by a press on its outer edge" {
+  tab = open_tab("/")
+  for (x, y) in [(87.5, 78.9), (89.5, 81.5)] {
+    tab.point_at("Tide bowl", x, y)
+    tab.pointer_down()
+    tab.pointer_up()
+    tab.click("Scrape")
+  }
+
+  expect rates(tab)[1] == "18.0" and tab.is_enabled("Undo")
+}
+
 test "the right button scrapes, whichever tool is in hand" {
   tab = open_tab("/")
   point(tab, outer_spot)
