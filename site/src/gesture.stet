@@ -1,5 +1,6 @@
 // What a pointer means when it's over a bowl.
 import ./bowls { Bowl }
+import ./gold { Gold }
 import ./perspective { Point, place_spot, rim_x, rim_y }
 import ./pulse { Spot }
 
@@ -26,9 +27,12 @@ fn spot_within(range: F64, bowl: Bowl, point: Point) -> Spot? {
   if place_spot(spot).distance_to(point) <= range { spot } else { none }
 }
 
-pub fn aim_at(bowl: Bowl, point: Point) -> Aim {
+// What's drawn on a bowl. `marked` is the spot that has a suggestion's ring round it.
+pub data Picture { bowl: Bowl, gold: Gold = Gold(), marked: Spot? = none }
+
+pub fn Picture.aim_at(self, point: Point) -> Aim {
   if radius(point) > beyond_the_bowl { return :nothing }
-  if radius(point) < inside_the_lip and spot_within(press_range, bowl, point) is some(spot) {
+  if radius(point) < inside_the_lip and spot_within(press_range, @bowl, point) is some(spot) {
     return :seam(spot)
   }
 

@@ -1,15 +1,19 @@
-import ./perspective { place }
+import ./gold { Dab, Move }
+import ./perspective { heap_radius, mark_radius, place }
 
 test "every spot can be aimed at, and no seam gets in the way of the rim" {
   bowl = each(Bowl.all)
-  for spot in bowl.spots() { expect aim_at(bowl, place_spot(spot)) == :seam(spot) }
+  for spot in bowl.spots() {
+    expect Picture { bowl }.aim_at(place_spot(spot)) == :seam(spot)
+  }
+
   for degrees in 1..360 {
-    expect aim_at(bowl, place(F64(degrees), 1.0)) is :metal(found)
+    expect Picture { bowl }.aim_at(place(F64(degrees), 1.0)) is :metal(found)
       and found.is_near(F64(degrees), 1e-6)
   }
 }
 
-expect aim_at(:dusk, Point { x: 190.0, y: -150.0 }) == :nothing
+expect Picture { bowl: :dusk }.aim_at(Point { x: 190.0, y: -150.0 }) == :nothing
 
 test "a stroke touches a spot once, however often it passes" {
   [first, second, ..] = Bowl.dusk.spots() else panic("a bowl has many spots")
@@ -32,8 +36,62 @@ test "a press on any corner of a still point's diamond is a strike with no pulse
   for degrees in 0..360 {
     still = place(F64(degrees), 1.0)
     for (x, y) in [(0.0, -7.0), (5.0, 0.0), (0.0, 7.0), (-5.0, 0.0)] {
-      aim = aim_at(bowl, Point { x: still.x + x, y: still.y + y })
+      aim = Picture { bowl }.aim_at(Point { x: still.x + x, y: still.y + y })
       expect aim is :metal(found) and pulse.high_share(F64(degrees), found) == 0.0
+    }
+  }
+}
+
+// One spot has a heap, and all the others have a dab each or none.
+fn heaped(bowl: Bowl, heap: Spot, dabs: Int, on_others: Int) -> Gold {
+  var gold = Gold()
+  for spot in bowl.spots() {
+    for _ in 0..if spot == heap { dabs } else { on_others } {
+      gold.make(Move { tool: :brush, dab: Dab { bowl, spot } })
+    }
+  }
+
+  gold
+}
+
+fn points_within(range: F64, middle: Point) -> List<Point> {
+  List.filled_by(48, i => {
+    (angle, distance) = ((7.5 * F64(i)).to_radians(), range * [0.4, 0.7, 0.99][i % 3])
+    Point { x: middle.x + distance * angle.cos(), y: middle.y + distance * angle.sin() }
+  })
+}
+
+fn diamonds(picture: Picture) -> List<Point> {
+  side = picture.gold.heavy_side(picture.bowl) else return []
+  pulse.still_points(side).map(still => place(still, 1.0))
+}
+
+// This allows for a diamond's outline, and for its being drawn at the nearest whole place.
+fn is_covered(point: Point, picture: Picture, spot: Spot) -> Bool {
+  diamonds(picture).any(it => (point.x - it.x).abs() / 7.0 + (point.y - it.y).abs() / 9.8 < 1.0)
+    or picture.bowl.spots().any(other => {
+      dabs = picture.gold.heap(Dab { bowl: picture.bowl, spot: other })
+      other != spot and place_spot(other).distance_to(point) <= heap_radius(dabs)
+    })
+}
+
+test "a press goes to whatever is drawn under it: a dot, a heap, a ring or a diamond" {
+  (bowl, dabs, on_others, is_marked) =
+    (each(Bowl.all), each(0, 1, 5, 12, 78), each(0, 1), each(false, true))
+  for spot in bowl.spots() {
+    gold = heaped(bowl, spot, dabs, on_others)
+    picture = Picture { bowl, gold, marked: if is_marked { spot } else { none } }
+    size = if is_marked { mark_radius(dabs) } else { heap_radius(dabs) }
+    for point in points_within(size, place_spot(spot)) {
+      expect picture.aim_at(point) == :seam(spot) or is_covered(point, picture, spot)
+    }
+
+    // However large a heap grows, it never puts another spot or a still point out of reach.
+    for other in bowl.spots() { expect picture.aim_at(place_spot(other)) == :seam(other) }
+    for point in diamonds(picture).flat_map(it => points_within(4.0, it)) {
+      expect picture.aim_at(point) is :metal(found)
+        and gold.heavy_side(bowl) is some(side)
+        and [0.0, 1.0].has(pulse.high_share(side, found))
     }
   }
 }

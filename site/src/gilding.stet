@@ -2,7 +2,7 @@
 import random
 import ./bowls { Bowl, Seam }
 import ./gold { Dab, Gold }
-import ./perspective { Point, path, place, place_spot }
+import ./perspective { Point, heap_radius, path, place, place_spot }
 
 // A seam whose last spot is at least this far out runs on to the rim.
 const outermost_reach = 86
@@ -46,9 +46,6 @@ fn runs_from(spot: Point, cracks: [List<Point>]) -> Text {
     .join(" ")
 }
 
-// A heap grows as a drop would, by its volume.
-pub fn heap_radius(dabs: Int) -> F64 { 4.8 * F64(dabs).cbrt() }
-
 pub view Gilding(bowl: Bowl, gold: Gold) {
   live cracks = bowl.seams().map(crack)
   live seams = @cracks.map(points => path(points)).join(" ")
@@ -74,7 +71,7 @@ pub view Gilding(bowl: Bowl, gold: Gold) {
     point = place_spot(spot)
     dabs = gold.heap(Dab { bowl, spot })
     if dabs == 0 {
-      <circle class="empty-spot" cx={point.x} cy={point.y} r="2.4"/>
+      <circle class="empty-spot" cx={point.x} cy={point.y} r={heap_radius(0)}/>
     } else {
       <circle
         class="heap"

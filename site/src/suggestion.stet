@@ -2,16 +2,24 @@
 import icons { Icon }
 import ./bench
 import ./bowls { Bowl }
-import ./gilding { heap_radius }
 import ./gold { Move }
-import ./perspective { place_spot }
+import ./perspective { mark_radius, place_spot }
 import ./player
-import ./pulse { per_minute }
+import ./pulse { Spot, per_minute }
+
+// The spot whose mark is there to be pressed. A mark that needs the other tool is hidden.
+pub fn marked_spot(bowl: Bowl) -> Spot? {
+  if bench.wants_advice and bench.advice_for(bowl) is :make(move) and move.tool == bench.tool {
+    return move.dab.spot
+  }
+
+  none
+}
 
 pub view SuggestedSpot(bowl: Bowl) {
   if bench.wants_advice and bench.advice_for(bowl) is :make(move) {
     point = place_spot(move.dab.spot)
-    radius = heap_radius(max(bench.gold.heap(move.dab), 1)) + 5.0
+    radius = mark_radius(bench.gold.heap(move.dab))
     <g
       class="suggested"
       class.needs-other-tool={move.tool != bench.tool}

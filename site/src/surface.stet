@@ -3,14 +3,14 @@ import widgets/toasts
 import ./bench
 import ./bowls { Bowl }
 import ./captions { aim_in_words, sound_in_words }
-import ./gesture { Aim, Circling, Stroke, aim_at }
-import ./gilding { Gilding, heap_radius }
+import ./gesture { Aim, Circling, Picture, Stroke }
+import ./gilding { Gilding }
 import ./gold { Dab, Move, Tool }
-import ./perspective { Point, place, place_spot, view_box }
+import ./perspective { Point, heap_radius, place, place_spot, view_box }
 import ./player
 import ./pulse { Spot }
 import ./stillness { StillPoints }
-import ./suggestion { SuggestedSpot }
+import ./suggestion { SuggestedSpot, marked_spot }
 
 type Drag = painting(Tool, Stroke) | rubbing(Circling)
 
@@ -22,6 +22,7 @@ fn point_of(event: PointerEvent) -> Point {
 }
 
 pub view Surface(bowl: Bowl) {
+  live picture = Picture { bowl, gold: bench.gold, marked: marked_spot(bowl) }
   var aim = Aim.nothing
   var drag: Drag? = none
 
@@ -39,7 +40,7 @@ pub view Surface(bowl: Bowl) {
   fn press(event: PointerEvent) {
     if @drag is not none and event.id != @pointer { return }
     @pointer = event.id
-    @aim = aim_at(bowl, point_of(event))
+    @aim = @picture.aim_at(point_of(event))
     if @aim is :seam(spot) {
       tool = if event.button == right_button { Tool.scraper } else { bench.tool }
       use_tool(tool, spot)
@@ -53,7 +54,7 @@ pub view Surface(bowl: Bowl) {
   fn follow(event: PointerEvent) {
     if @drag is not none and event.id != @pointer { return }
     point = point_of(event)
-    @aim = aim_at(bowl, point)
+    @aim = @picture.aim_at(point)
     if edit @drag is some(:painting(tool, stroke)) and stroke.move_to(point) is some(spot) {
       player.gild(Move { tool, dab: Dab { bowl, spot } })
     }
