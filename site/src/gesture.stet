@@ -1,8 +1,10 @@
 // What a pointer means when it's over a bowl.
 import ./bowls { Bowl }
-import ./gold { Gold }
-import ./perspective { Point, place_spot, rim_x, rim_y }
-import ./pulse { Spot }
+import ./gold { Dab, Gold }
+import ./perspective {
+  Point, diamond_x, diamond_y, heap_radius, mark_radius, place, place_spot, rim_x, rim_y,
+}
+import ./pulse { Spot, still_points }
 
 pub type Aim = seam(Spot) | metal(bearing: F64) | nothing
 
@@ -11,10 +13,14 @@ const inside_the_lip = 0.93
 const beyond_the_bowl = 1.4
 const too_deep_to_rub = 0.6
 
-// These are distances in the picture. A stroke has to pass closer to a spot than a press does, so
-// that an unsteady press doesn't paint two.
+// These are distances in the picture. A stroke has to pass closer to a spot than a press does, and
+// has to move by more than a tremor, so that an unsteady press doesn't paint two.
 const press_range = 17.0
 const stroke_range = 7.0
+const tremor = 4.0
+
+// The line round a diamond or a ring counts as part of it.
+const outline = 1.0
 
 fn radius(point: Point) -> F64 { (point.x / rim_x).hypot(point.y / rim_y) }
 
@@ -22,16 +28,22 @@ fn bearing(point: Point) -> F64 {
   (point.x / rim_x).atan2(-point.y / rim_y).to_degrees().floor_mod(360.0)
 }
 
+fn distance(spot: Spot, point: Point) -> F64 { place_spot(spot).distance_to(point) }
+
 fn spot_within(range: F64, bowl: Bowl, point: Point) -> Spot? {
-  spot = try bowl.spots().min_by(it => place_spot(it).distance_to(point))
-  if place_spot(spot).distance_to(point) <= range { spot } else { none }
+  spot = try bowl.spots().min_by(it => distance(it, point))
+  if distance(spot, point) <= range { spot } else { none }
 }
 
 // What's drawn on a bowl. `marked` is the spot that has a suggestion's ring round it.
 pub data Picture { bowl: Bowl, gold: Gold = Gold(), marked: Spot? = none }
 
+// A press goes to what's drawn under it. One that just misses a spot goes to the nearest, unless
+// it's on the lip, which is for striking.
 pub fn Picture.aim_at(self, point: Point) -> Aim {
   if radius(point) > beyond_the_bowl { return :nothing }
+  if @has_diamond_at(point) { return :metal(bearing(point)) }
+  if (@heap_at(point) else @mark_at(point)) is some(spot) { return :seam(spot) }
   if radius(point) < inside_the_lip and spot_within(press_range, @bowl, point) is some(spot) {
     return :seam(spot)
   }
@@ -39,13 +51,41 @@ pub fn Picture.aim_at(self, point: Point) -> Aim {
   :metal(bearing(point))
 }
 
-// A drag along the seams, which touches each spot once.
-pub type Stroke { bowl: Bowl, touched: List<Spot> }
+fn Picture.dabs_on(self, spot: Spot) -> Int { @gold.heap(Dab { bowl: @bowl, spot }) }
 
-pub fn Stroke.new(bowl: Bowl, first: Spot) -> Stroke { Stroke { bowl, touched: [first] } }
+fn Picture.has_diamond_at(self, point: Point) -> Bool {
+  side = @gold.heavy_side(@bowl) else return false
+  still_points(side).any(still => {
+    middle = place(still, 1.0)
+    (point.x - middle.x).abs() / (diamond_x + outline)
+        + (point.y - middle.y).abs() / (diamond_y + outline)
+      <= 1.0
+  })
+}
+
+// Where heaps overlap it's the nearer one, so that a large heap never buries its neighbor.
+fn Picture.heap_at(self, point: Point) -> Spot? {
+  @bowl.spots()
+    .filter(spot => distance(spot, point) <= heap_radius(@dabs_on(spot)))
+    .min_by(spot => distance(spot, point))
+}
+
+fn Picture.mark_at(self, point: Point) -> Spot? {
+  spot = try @marked
+  if distance(spot, point) <= mark_radius(@dabs_on(spot)) + outline { spot } else { none }
+}
+
+// A drag along the seams, which touches each spot once. `last` is where the pointer last counted.
+pub type Stroke { bowl: Bowl, touched: List<Spot>, last: Point }
+
+pub fn Stroke.new(bowl: Bowl, first: Spot, pressed: Point) -> Stroke {
+  Stroke { bowl, touched: [first], last: pressed }
+}
 
 // Returns the spot that the stroke has just reached, if it has.
 pub fn Stroke.move_to(edit self, point: Point) -> Spot? {
+  if point.distance_to(@last) < tremor { return none }
+  @last = point
   spot = try spot_within(stroke_range, @bowl, point)
   if @touched.has(spot) { return none }
   @touched.push(spot)

@@ -17,7 +17,7 @@ expect Picture { bowl: :dusk }.aim_at(Point { x: 190.0, y: -150.0 }) == :nothing
 
 test "a stroke touches a spot once, however often it passes" {
   [first, second, ..] = Bowl.dusk.spots() else panic("a bowl has many spots")
-  var stroke = Stroke(:dusk, first)
+  var stroke = Stroke(:dusk, first, place_spot(first))
   expect stroke.move_to(place_spot(first)) is none
   expect stroke.move_to(place_spot(second)) == second
   expect stroke.move_to(place_spot(first)) is none and stroke.move_to(place_spot(second)) is none
@@ -56,8 +56,8 @@ fn heaped(bowl: Bowl, heap: Spot, dabs: Int, on_others: Int) -> Gold {
 
 fn points_within(range: F64, middle: Point) -> List<Point> {
   List.filled_by(48, i => {
-    (angle, distance) = ((7.5 * F64(i)).to_radians(), range * [0.4, 0.7, 0.99][i % 3])
-    Point { x: middle.x + distance * angle.cos(), y: middle.y + distance * angle.sin() }
+    (angle, far) = ((7.5 * F64(i)).to_radians(), range * [0.4, 0.7, 0.99][i % 3])
+    Point { x: middle.x + far * angle.cos(), y: middle.y + far * angle.sin() }
   })
 }
 
@@ -92,6 +92,16 @@ test "a press goes to whatever is drawn under it: a dot, a heap, a ring or a dia
       expect picture.aim_at(point) is :metal(found)
         and gold.heavy_side(bowl) is some(side)
         and [0.0, 1.0].has(pulse.high_share(side, found))
+    }
+  }
+}
+
+test "an unsteady press anywhere in a ring touches no second spot" {
+  bowl = each(Bowl.all)
+  for spot in bowl.spots() {
+    for pressed in points_within(mark_radius(5), place_spot(spot)) {
+      var stroke = Stroke(bowl, spot, pressed)
+      for point in points_within(3.0, pressed) { expect stroke.move_to(point) is none }
     }
   }
 }

@@ -30,6 +30,10 @@ pub fn heap_radius(dabs: Int) -> F64 { if dabs == 0 { 2.4 } else { 4.8 * F64(dab
 // The ring that marks a suggestion, round a heap of that many dabs.
 pub fn mark_radius(dabs: Int) -> F64 { heap_radius(max(dabs, 1)) + 5.0 }
 
+// A still point is a diamond that reaches this far from its middle.
+pub const diamond_x = 5.0
+pub const diamond_y = 7.0
+
 pub fn Point.distance_to(self, other: Point) -> F64 { (@x - other.x).hypot(@y - other.y) }
 
 // An SVG path through the points.

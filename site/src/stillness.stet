@@ -1,5 +1,5 @@
 // A bowl's still points, and the petals between them that show how deep a strike's pulse would be.
-import ./perspective { path, place }
+import ./perspective { diamond_x, diamond_y, path, place }
 import ./pulse { still_points }
 
 fn petals(heavy_side: F64) -> Text {
@@ -15,7 +15,7 @@ pub view StillPoints(heavy_side: F64) {
     point = place(bearing, 1.0)
     <path
       class="still-point"
-      d="M 0 -7 L 5 0 L 0 7 L -5 0 Z"
+      d="M 0 {-diamond_y} L {diamond_x} 0 L 0 {diamond_y} L {-diamond_x} 0 Z"
       transform="translate({point.x.round()} {point.y.round()})"
     />
   }

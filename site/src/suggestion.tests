@@ -1,5 +1,5 @@
 import test_tabs { BrowserTab, css, open_tab }
-import ./helpers { captions, heaped_on_dusk, keep_gold, pot, press, rates }
+import ./helpers { captions, heaped_on_dusk, keep_gold, point, pot, press, rates }
 
 with test_tabs
 
@@ -77,6 +77,21 @@ test "a press inside the ring takes the suggestion, even where another spot is n
   tab.point_at("Frost bowl", 42.8, 48.1)
   tab.pointer_down()
   expect rates(tab)[2] == "119.9"
+}
+
+test "a ring that isn't drawn takes no presses" {
+  tab = open_tab("/")
+  tab.click(each("Scrape", "Suggest dabs"))
+  press(tab, (129.0, 44.0))
+  expect pot(tab) == 86 and captions(tab) == ["Two pitches, beating"]
+}
+
+test "a pointer that's at rest stops offering a dab once the ring has gone from under it" {
+  tab = open_tab("/")
+  point(tab, (129.0, 44.0))
+  expect captions(tab) == ["A dab here: 37.2 → 48.1"]
+  tab.press("x")
+  expect captions(tab) == ["Strike here for a faint pulse"]
 }
 
 test "with the pot empty, a bowl is told to give gold up, or that it has to wait for some" {

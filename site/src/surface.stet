@@ -12,6 +12,9 @@ import ./pulse { Spot }
 import ./stillness { StillPoints }
 import ./suggestion { SuggestedSpot, marked_spot }
 
+// Where the player is pointing, with the pointer or with the arrow keys.
+type Hand = over(Point) | stepped_to(Spot) | away
+
 type Drag = painting(Tool, Stroke) | rubbing(Circling)
 
 const right_button = 2
@@ -22,12 +25,18 @@ fn point_of(event: PointerEvent) -> Point {
 }
 
 pub view Surface(bowl: Bowl) {
-  live picture = Picture { bowl, gold: bench.gold, marked: marked_spot(bowl) }
-  var aim = Aim.nothing
+  var hand = Hand.away
   var drag: Drag? = none
 
   // One pointer works on a bowl at a time. Other fingers are free for the other bowls.
   var pointer = 0
+
+  live picture = Picture { bowl, gold: bench.gold, marked: marked_spot(bowl) }
+  live aim: Aim = match @hand {
+    :over(point) => @picture.aim_at(point)
+    :stepped_to(spot) => :seam(spot)
+    :away => :nothing
+  }
 
   fn use_tool(tool: Tool, spot: Spot) {
     if player.gild(Move { tool, dab: Dab { bowl, spot } }) { return }
@@ -40,21 +49,22 @@ pub view Surface(bowl: Bowl) {
   fn press(event: PointerEvent) {
     if @drag is not none and event.id != @pointer { return }
     @pointer = event.id
-    @aim = @picture.aim_at(point_of(event))
+    point = point_of(event)
+    @hand = :over(point)
     if @aim is :seam(spot) {
       tool = if event.button == right_button { Tool.scraper } else { bench.tool }
       use_tool(tool, spot)
-      @drag = :painting(tool, Stroke(bowl, spot))
+      @drag = :painting(tool, Stroke(bowl, spot, point))
     } else {
       if @aim is :metal(bearing) { player.strike_at(bowl, bearing) }
-      @drag = :rubbing(Circling(point_of(event), event.time_stamp))
+      @drag = :rubbing(Circling(point, event.time_stamp))
     }
   }
 
   fn follow(event: PointerEvent) {
     if @drag is not none and event.id != @pointer { return }
     point = point_of(event)
-    @aim = @picture.aim_at(point)
+    @hand = :over(point)
     if edit @drag is some(:painting(tool, stroke)) and stroke.move_to(point) is some(spot) {
       player.gild(Move { tool, dab: Dab { bowl, spot } })
     }
@@ -71,14 +81,14 @@ pub view Surface(bowl: Bowl) {
 
   // A button that's let go in another window may never be reported.
   fn let_go() {
-    @aim = :nothing
+    @hand = :away
     @drag = none
   }
 
   fn step_along_seams(steps: Int) {
     spots = bowl.spots()
     next = if @aim is :seam(spot) and spots.find(spot) is some(index) { index + steps } else { 0 }
-    @aim = :seam(spots[next.floor_mod(spots.size)])
+    @hand = :stepped_to(spots[next.floor_mod(spots.size)])
   }
 
   fn press_key(event: KeyEvent) {
@@ -106,7 +116,7 @@ pub view Surface(bowl: Bowl) {
     on.pointermove={follow(event)}
     on.pointerup={release(event)}
     on.pointercancel={release(event)}
-    on.pointerleave={@aim = :nothing}
+    on.pointerleave={@hand = :away}
     on.blur={let_go()}
     on.contextmenu={event.prevent_default()}
     on.keydown={press_key(event)}
