@@ -57,6 +57,17 @@ test "Undo doesn't take back what another tab did a moment ago" {
   expect pot(tab) == 105 and tab.is_disabled("Undo")
 }
 
+test "Start over can still be undone after another tab has chosen a rhythm" {
+  first = open_tab("/")
+  second = open_tab("/")
+  keep_gold(first, heaped_on_dusk(3))
+  first.click("Start over")
+  second.click("Rain, 4 : 5 : 6")
+  expect first.is_enabled("Undo")
+  first.click("Undo")
+  expect pot(first) == 105 and first.attribute("Rain, 4 : 5 : 6", "aria-pressed") == "true"
+}
+
 test "a dab is refused, and says so, if another tab emptied the pot a moment ago" {
   tab = open_tab("/")
   keep_gold(tab, heaped_on_dusk(108), is_heard: false)
