@@ -1,4 +1,5 @@
-import test_tabs { css, open_tab, wait }
+import json
+import test_tabs { BrowserTab, css, open_tab, wait }
 import ./gold { Dab }
 import ./helpers { captions, heaped_on_dusk, keep_gold, outer_spot, pot, press, rates, second_spot }
 
@@ -66,6 +67,35 @@ test "Start over can still be undone after another tab has chosen a rhythm" {
   expect first.is_enabled("Undo")
   first.click("Undo")
   expect pot(first) == 105 and first.attribute("Rain, 4 : 5 : 6", "aria-pressed") == "true"
+}
+
+fn saved_work(tab: BrowserTab) -> Work {
+  json.try_decode<Work>(tab.stored(:local, "work") else "") else panic("the work has been saved")
+}
+
+test "Undo brings back all of this tab's work, unless another tab has changed the gold" {
+  set_time_limit(120s)
+  tab = open_tab("/")
+  keep_gold(tab, heaped_on_dusk(3))
+  steps = each<List<Text>>(
+    ["Paint the suggested dab → 48.0"],
+    ["Scrape Dusk bare"],
+    ["Start over"],
+    ["Start over", "Scrape Tide bare", "Undo"],
+  )
+
+  for step in steps { tab.click(step) }
+  ours = saved_work(tab)
+  theirs = each(
+    Work { ..ours, rhythm: :rain },
+    Work { ..ours, found: [Rhythm.steps] },
+    Work { ..ours, gold: heaped_on_dusk(7) },
+  )
+
+  tab.store(:local, "work", json.encode(theirs), is_heard: each(true, false))
+  tab.press("ctrl+z")
+  expected = if theirs.gold == ours.gold { heaped_on_dusk(3) } else { theirs.gold }
+  expect saved_work(tab) == Work { ..theirs, gold: expected } and tab.is_disabled("Undo")
 }
 
 test "a dab is refused, and says so, if another tab emptied the pot a moment ago" {
