@@ -14,11 +14,18 @@ fn Work.note_any_find(edit self) {
   if @rhythm.is_kept_by(@gold) and not @found.has(@rhythm) { @found.push(@rhythm) }
 }
 
-// Undo mustn't take back what was done in another tab.
 live saved =
-  storage.slot("work", Work { gold: Gold.as_mended() }, on.outside_change: @history.clear())
+  storage.slot("work", Work { gold: Gold.as_mended() }, on.outside_change: hear_other_tab())
 
 var history = undo.History<Gold>.new()
+
+// The gold as this tab's last change left it.
+var own_gold: Gold? = none
+
+// Undo mustn't take back what another tab did to the gold. Its other changes are no threat.
+fn hear_other_tab() {
+  if @own_gold != @gold { @history.clear() }
+}
 
 pub var tool = Tool.brush
 pub var wants_advice = true
@@ -46,14 +53,19 @@ fn latest_gold() -> Gold {
   @gold
 }
 
-// Returns false if there's no dab to paint with or to scrape off.
-pub fn make(move: Move) -> Bool {
-  before = latest_gold()
+fn change_gold(change: pure fn(edit Gold)) {
   @saved.change(it => {
-    it.gold.make(move)
+    change(edit it.gold)
     it.note_any_find()
   })
 
+  @own_gold = @gold
+}
+
+// Returns false if there's no dab to paint with or to scrape off.
+pub fn make(move: Move) -> Bool {
+  before = latest_gold()
+  change_gold(it => it.make(move))
   if @gold == before { return false }
   @history.record(before)
   true
@@ -62,23 +74,16 @@ pub fn make(move: Move) -> Bool {
 pub fn scrape_bare(bowl: Bowl) {
   before = latest_gold()
   @history.record(before)
-  @saved.change(it => it.gold.scrape_bare(bowl))
+  change_gold(it => it.scrape_bare(bowl))
 }
 
 pub fn start_over() {
   before = latest_gold()
   @history.record(before)
-  put_back(Gold.as_mended())
+  change_gold(it => it = Gold.as_mended())
 }
 
 pub fn undo_last() {
   var earlier = latest_gold()
-  if @history.undo(edit earlier) { put_back(earlier) }
-}
-
-fn put_back(gold: Gold) {
-  @saved.change(it => {
-    it.gold = copy gold
-    it.note_any_find()
-  })
+  if @history.undo(edit earlier) { change_gold(it => it = copy earlier) }
 }
