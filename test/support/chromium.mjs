@@ -8,6 +8,7 @@ import { extname, join } from "node:path";
 import { setTimeout as sleep } from "node:timers/promises";
 
 const types = { ".html": "text/html", ".js": "text/javascript" };
+const modifierBits = { alt: 1, ctrl: 2, meta: 4, shift: 8 };
 
 // The page's content policy loads scripts only from its own site, so the recorder is served there.
 async function serveSite() {
@@ -103,10 +104,10 @@ class Page {
     }, selector);
   }
 
-  async click(selector) {
-    const place = await this.middleOf(selector);
+  async click(selector, { button = "left", holding } = {}) {
+    const click = { ...(await this.middleOf(selector)), button, modifiers: modifierBits[holding], clickCount: 1 };
     for (const type of ["mousePressed", "mouseReleased"]) {
-      await this.send("Input.dispatchMouseEvent", { type, ...place, button: "left", clickCount: 1 });
+      await this.send("Input.dispatchMouseEvent", { type, ...click });
     }
   }
 
