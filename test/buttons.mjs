@@ -18,3 +18,25 @@ test("leaving by the mouse's Back button, over a seam, leaves the gold as it was
     await page.load();
     assert.equal(await pot(page), 86);
   }));
+
+// What each press adds to the pot, with the brush in hand. A Mac's right click is Ctrl and a click.
+const presses = [
+  [{ button: "middle" }, 0],
+  [{ button: "back" }, 0],
+  [{ button: "forward" }, 0],
+  [{ button: "left" }, -1],
+  [{ button: "left", holding: "shift" }, -1],
+  [{ button: "left", holding: "ctrl" }, 1],
+  [{ button: "right" }, 1],
+];
+
+for (const [press, change] of presses) {
+  test(`${JSON.stringify(press)} changes the pot by ${change}, and strikes only if it's for the page`, () =>
+    visit("", async (page) => {
+      await page.send("Page.resetNavigationHistory");
+      await page.click(part("Tide", ".still-point"), press);
+      await page.click(heap, press);
+      assert.equal(await pot(page), 86 + change);
+      assert.equal((await page.text(part("Tide", ".caption"))) !== "", change !== 0);
+    }));
+}

@@ -108,6 +108,16 @@ test "the keyboard paints and scrapes" {
   expect rates(tab)[0] == "26.6" and pot(tab) == 87
 }
 
+test "a bowl leaves the browser's shortcuts alone, such as Alt and an arrow for going back" {
+  tab = open_tab("/")
+  tab.press_in(dusk, "right")
+  holding = each("alt", "ctrl", "meta")
+  for key in ["left", "right", "up", "down", "enter", "space", "backspace", "delete"] {
+    tab.press("{holding}+{key}")
+    expect captions(tab) == ["A dab here: 37.2 → 48.5"] and pot(tab) == 86
+  }
+}
+
 test "an empty pot paints nothing, and says why" {
   tab = open_tab("/")
   keep_gold(tab, heaped_on_dusk(107))
