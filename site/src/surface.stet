@@ -17,7 +17,20 @@ type Hand = over(Point) | stepped_to(Spot) | away
 
 type Drag = painting(Tool, Stroke) | rubbing(Circling)
 
+const main_button = 0
 const right_button = 2
+const pen_eraser = 5
+
+// The other buttons, such as Back, are the browser's. On a Mac, Ctrl makes a click a right click.
+fn tool_for(event: PointerEvent, in_hand: Tool) -> Tool? {
+  match event.button {
+    surface.main_button => if event.ctrl { Tool.scraper } else { in_hand }
+    surface.right_button | surface.pen_eraser => Tool.scraper
+    else => none
+  }
+}
+
+expect tool_for(PointerEvent { button: 5, pen: true }, :brush) == Tool.scraper
 
 fn point_of(event: PointerEvent) -> Point {
   scale = perspective.width / event.width
@@ -48,11 +61,11 @@ pub view Surface(bowl: Bowl) {
 
   fn press(event: PointerEvent) {
     if @drag is not none and event.id != @pointer { return }
+    tool = tool_for(event, bench.tool) else return
     @pointer = event.id
     point = point_of(event)
     @hand = :over(point)
     if @aim is :seam(spot) {
-      tool = if event.button == right_button { Tool.scraper } else { bench.tool }
       use_tool(tool, spot)
       @drag = :painting(tool, Stroke(bowl, spot, point))
     } else {
@@ -92,6 +105,7 @@ pub view Surface(bowl: Bowl) {
   }
 
   fn press_key(event: KeyEvent) {
+    if event.alt or event.ctrl or event.meta { return }
     match (event.key, @aim) {
       ("ArrowRight" | "ArrowDown", _) => step_along_seams(1)
       ("ArrowLeft" | "ArrowUp", _) => step_along_seams(-1)
