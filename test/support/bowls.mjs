@@ -10,6 +10,7 @@ const inaudible = 0.001;
 
 export const button = (label) => `button[aria-label="${label}"]`;
 export const part = (bowl, selector) => `section[aria-label="${bowl}"] ${selector}`;
+export const pot = async (page) => Number(await page.text(".count strong"));
 
 export function assertNear(heard, shown, tolerance, what) {
   assert.ok(Math.abs(heard - shown) <= tolerance, `${what}: heard ${heard}, but shown ${shown}`);

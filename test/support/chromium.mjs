@@ -111,6 +111,20 @@ class Page {
     }
   }
 
+  // Holds the button down through `meanwhile`, and trembles by a pixel before letting go.
+  async hold(selector, meanwhile) {
+    const { x, y } = await this.middleOf(selector);
+    const mouse = (type, x) => this.send("Input.dispatchMouseEvent", { type, x, y, button: "left", clickCount: 1 });
+    await mouse("mousePressed", x);
+    await meanwhile();
+    await mouse("mouseMoved", x + 1);
+    await mouse("mouseReleased", x + 1);
+  }
+
+  resize(width, height) {
+    return this.send("Emulation.setDeviceMetricsOverride", { width, height, deviceScaleFactor: 1, mobile: false });
+  }
+
   async press(letter) {
     const capital = letter.toUpperCase();
     const key = { key: letter, code: `Key${capital}`, windowsVirtualKeyCode: capital.charCodeAt(0) };
