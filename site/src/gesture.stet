@@ -82,6 +82,9 @@ pub fn Stroke.new(bowl: Bowl, first: Spot, pressed: Point) -> Stroke {
   Stroke { bowl, touched: [first], last: pressed }
 }
 
+// Goes on from a point without having passed over anything on the way there.
+pub fn Stroke.skip_to(edit self, point: Point) { @last = point }
+
 // Returns the spot that the stroke has just reached, if it has.
 pub fn Stroke.move_to(edit self, point: Point) -> Spot? {
   if point.distance_to(@last) < tremor { return none }

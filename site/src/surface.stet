@@ -37,9 +37,15 @@ fn point_of(event: PointerEvent) -> Point {
   Point { x: perspective.left + event.x * scale, y: perspective.top + event.y * scale }
 }
 
+// Where the picture's top left corner is in the window.
+fn corner_of(event: PointerEvent) -> Point {
+  Point { x: event.client_x - event.x, y: event.client_y - event.y }
+}
+
 pub view Surface(bowl: Bowl) {
   var hand = Hand.away
   var drag: Drag? = none
+  var corner = Point { x: 0.0, y: 0.0 }
 
   // One pointer works on a bowl at a time. Other fingers are free for the other bowls.
   var pointer = 0
@@ -63,6 +69,7 @@ pub view Surface(bowl: Bowl) {
     if @drag is not none and event.id != @pointer { return }
     tool = tool_for(event, bench.tool) else return
     @pointer = event.id
+    @corner = corner_of(event)
     point = point_of(event)
     @hand = :over(point)
     if @aim is :seam(spot) {
@@ -74,10 +81,21 @@ pub view Surface(bowl: Bowl) {
     }
   }
 
+  // The page may scroll or rewrap under a pointer that's at rest, and that's no stroke or rub.
+  fn allow_for_shift(event: PointerEvent) {
+    if corner_of(event).distance_to(@corner) < 1.0 { return }
+    @corner = corner_of(event)
+    if edit @drag is some(:painting(_, stroke)) { stroke.skip_to(point_of(event)) }
+    if @drag is some(:rubbing(_)) {
+      @drag = :rubbing(Circling(point_of(event), event.time_stamp))
+    }
+  }
+
   fn follow(event: PointerEvent) {
     if @drag is not none and event.id != @pointer { return }
     point = point_of(event)
     @hand = :over(point)
+    allow_for_shift(event)
     if edit @drag is some(:painting(tool, stroke)) and stroke.move_to(point) is some(spot) {
       player.gild(Move { tool, dab: Dab { bowl, spot } })
     }
