@@ -58,6 +58,14 @@ test "a stroke paints each spot once, and stops when the button is let go" {
   expect rates(tab)[0] == "55.2" and pot(tab) == 84
 }
 
+test "a quick stroke paints the spot that it passes between two moves" {
+  tab = open_tab("/")
+  point(tab, outer_spot)
+  tab.pointer_down()
+  point(tab, third_spot)
+  expect rates(tab)[0] == "58.2" and pot(tab) == 83
+}
+
 test "the rim's still points have no pulse, and the places between them have" {
   tab = open_tab("/")
   point(tab, (93.6, -88.3))
