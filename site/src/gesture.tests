@@ -23,6 +23,33 @@ test "a stroke touches a spot once, however often it passes" {
   expect stroke.move_to(place_spot(first)) is none and stroke.move_to(place_spot(second)) is none
 }
 
+fn evenly_between(from: Point, to: Point, moves: Int) -> List<Point> {
+  List.filled_by(moves, i => {
+    way = F64(i + 1) / F64(moves)
+    Point { x: from.x + way * (to.x - from.x), y: from.y + way * (to.y - from.y) }
+  })
+}
+
+// A stroke reaches 7 to each side. The closest approach is found by trying 400 places on the way.
+test "a stroke touches the spots that it passes over, however quick it is" (
+  bowl: Bowl,
+  start: u8,
+  end: u8,
+) {
+  spots = bowl.spots()
+  first = spots[start % spots.size]
+  (from, to) = (place_spot(first), place_spot(spots[end % spots.size]))
+  way = evenly_between(from, to, 400)
+  for moves in [1, 2, 7, 100] {
+    var stroke = Stroke(bowl, first, from)
+    for point in evenly_between(from, to, moves) { _ = stroke.move_to(point) }
+    for spot in spots {
+      closest = way.map(point => place_spot(spot).distance_to(point)).min() else panic("it moves")
+      expect stroke.touched.has(spot) == (closest < 7.0) or closest.is_near(7.0, 0.02)
+    }
+  }
+}
+
 test "a slip isn't a rub, even across the far side, and a faster hand rubs harder" {
   var circling = Circling(place(355.0, 1.0), 0.0)
   expect circling.move_to(place(5.0, 1.0), 50.0) is none
