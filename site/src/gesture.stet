@@ -30,11 +30,6 @@ fn bearing(point: Point) -> F64 {
 
 fn distance(spot: Spot, point: Point) -> F64 { place_spot(spot).distance_to(point) }
 
-fn spot_within(range: F64, bowl: Bowl, point: Point) -> Spot? {
-  spot = try bowl.spots().min_by(it => distance(it, point))
-  if distance(spot, point) <= range { spot } else { none }
-}
-
 // What's drawn on a bowl. `marked` is the spot that has a suggestion's ring round it.
 pub data Picture { bowl: Bowl, gold: Gold = Gold(), marked: Spot? = none }
 
@@ -44,10 +39,7 @@ pub fn Picture.aim_at(self, point: Point) -> Aim {
   if radius(point) > beyond_the_bowl { return :nothing }
   if @has_diamond_at(point) { return :metal(bearing(point)) }
   if (@heap_at(point) else @mark_at(point)) is some(spot) { return :seam(spot) }
-  if radius(point) < inside_the_lip and spot_within(press_range, @bowl, point) is some(spot) {
-    return :seam(spot)
-  }
-
+  if radius(point) < inside_the_lip and @spot_near(point) is some(spot) { return :seam(spot) }
   :metal(bearing(point))
 }
 
@@ -56,10 +48,8 @@ fn Picture.dabs_on(self, spot: Spot) -> Int { @gold.heap(Dab { bowl: @bowl, spot
 fn Picture.has_diamond_at(self, point: Point) -> Bool {
   side = @gold.heavy_side(@bowl) else return false
   still_points(side).any(still => {
-    middle = place(still, 1.0)
-    (point.x - middle.x).abs() / (diamond_x + outline)
-        + (point.y - middle.y).abs() / (diamond_y + outline)
-      <= 1.0
+    offset = point - place(still, 1.0)
+    offset.x.abs() / (diamond_x + outline) + offset.y.abs() / (diamond_y + outline) <= 1.0
   })
 }
 
@@ -75,6 +65,11 @@ fn Picture.mark_at(self, point: Point) -> Spot? {
   if distance(spot, point) <= mark_radius(@dabs_on(spot)) + outline { spot } else { none }
 }
 
+fn Picture.spot_near(self, point: Point) -> Spot? {
+  spot = try @bowl.spots().min_by(it => distance(it, point))
+  if distance(spot, point) <= press_range { spot } else { none }
+}
+
 // A drag along the seams, which touches each spot once. `last` is where the pointer last counted.
 pub type Stroke { bowl: Bowl, touched: List<Spot>, last: Point }
 
@@ -85,14 +80,31 @@ pub fn Stroke.new(bowl: Bowl, first: Spot, pressed: Point) -> Stroke {
 // Goes on from a point without having passed over anything on the way there.
 pub fn Stroke.skip_to(edit self, point: Point) { @last = point }
 
-// Returns the spot that the stroke has just reached, if it has.
-pub fn Stroke.move_to(edit self, point: Point) -> Spot? {
-  if point.distance_to(@last) < tremor { return none }
-  @last = point
-  spot = try spot_within(stroke_range, @bowl, point)
-  if @touched.has(spot) { return none }
-  @touched.push(spot)
-  spot
+// Returns the new spots that the stroke passes on its way to a point, in order. A quick hand can
+// cross several between one move and the next.
+pub fn Stroke.move_to(edit self, point: Point) -> List<Spot> {
+  if point.distance_to(@last) < tremor { return [] }
+  path = Line { from: replace(edit @last, point), to: point }
+  reached = @bowl.spots()
+    .filter(spot => path.passes(spot) and not @touched.has(spot))
+    .sorted_by(spot => path.way_to(spot))
+
+  @touched.extend(reached)
+  reached
+}
+
+data Line { from: Point, to: Point }
+
+// Where the line comes level with a spot, from 0 at its start to 1 at its end.
+fn Line.way_to(self, spot: Spot) -> F64 {
+  (along, toward) = (@to - @from, place_spot(spot) - @from)
+  (along.x * toward.x + along.y * toward.y) / @from.distance_to(@to).powi(2)
+}
+
+// A spot that the line only moves away from isn't passed.
+fn Line.passes(self, spot: Spot) -> Bool {
+  way = @way_to(spot)
+  way > 0.0 and distance(spot, @from + (@to - @from) * min(way, 1.0)) <= stroke_range
 }
 
 // A drag round the rim. Times are in milliseconds.

@@ -18,9 +18,15 @@ expect Picture { bowl: :dusk }.aim_at(Point { x: 190.0, y: -150.0 }) == :nothing
 test "a stroke touches a spot once, however often it passes" {
   [first, second, ..] = Bowl.dusk.spots() else panic("a bowl has many spots")
   var stroke = Stroke(:dusk, first, place_spot(first))
-  expect stroke.move_to(place_spot(first)) is none
-  expect stroke.move_to(place_spot(second)) == second
-  expect stroke.move_to(place_spot(first)) is none and stroke.move_to(place_spot(second)) is none
+  expect stroke.move_to(place_spot(first)).is_empty()
+  expect stroke.move_to(place_spot(second)) == [second]
+  for spot in [first, second] { expect stroke.move_to(place_spot(spot)).is_empty() }
+}
+
+test "a stroke gives its spots in the order that it passes them" {
+  [outer, second, third, ..] = Bowl.dusk.spots() else panic("a bowl has many spots")
+  var stroke = Stroke(:dusk, third, place_spot(third))
+  expect stroke.move_to(place_spot(outer)) == [second, outer]
 }
 
 fn evenly_between(from: Point, to: Point, moves: Int) -> List<Point> {
@@ -41,11 +47,11 @@ test "a stroke touches the spots that it passes over, however quick it is" (
   (from, to) = (place_spot(first), place_spot(spots[end % spots.size]))
   way = evenly_between(from, to, 400)
   for moves in [1, 2, 7, 100] {
-    var stroke = Stroke(bowl, first, from)
-    for point in evenly_between(from, to, moves) { _ = stroke.move_to(point) }
+    var stroke = Stroke(bowl, first, from), touched: List<Spot> = [first]
+    for point in evenly_between(from, to, moves) { touched.extend(stroke.move_to(point)) }
     for spot in spots {
       closest = way.map(point => place_spot(spot).distance_to(point)).min() else panic("it moves")
-      expect stroke.touched.has(spot) == (closest < 7.0) or closest.is_near(7.0, 0.02)
+      expect touched.count(it => it == spot) == Int(closest < 7.0) or closest.is_near(7.0, 0.02)
     }
   }
 }
@@ -128,7 +134,7 @@ test "an unsteady press anywhere in a ring touches no second spot" {
   for spot in bowl.spots() {
     for pressed in points_within(mark_radius(5), place_spot(spot)) {
       var stroke = Stroke(bowl, spot, pressed)
-      for point in points_within(3.0, pressed) { expect stroke.move_to(point) is none }
+      for point in points_within(3.0, pressed) { expect stroke.move_to(point).is_empty() }
     }
   }
 }

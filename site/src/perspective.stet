@@ -3,6 +3,7 @@
 import ./pulse { Spot }
 
 pub data Point { x: F64, y: F64 }
+pub Point is vector
 
 pub const width = 400.0
 pub const height = 360.0

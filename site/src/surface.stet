@@ -96,8 +96,9 @@ pub view Surface(bowl: Bowl) {
     point = point_of(event)
     @hand = :over(point)
     allow_for_shift(event)
-    if edit @drag is some(:painting(tool, stroke)) and stroke.move_to(point) is some(spot) {
-      player.gild(Move { tool, dab: Dab { bowl, spot } })
+    if edit @drag is some(:painting(tool, stroke)) {
+      moves = stroke.move_to(point).map(spot => Move { tool, dab: Dab { bowl, spot } })
+      for move in moves { player.gild(move) }
     }
 
     if edit @drag is some(:rubbing(circling))
