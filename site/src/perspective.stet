@@ -26,7 +26,9 @@ pub fn place(bearing: F64, radius: F64) -> Point {
 pub fn place_spot(spot: Spot) -> Point { place(F64(spot.bearing), F64(spot.reach) / 100.0) }
 
 // A heap grows as a drop would, by its volume. A spot with no dabs is a small dot.
-pub fn heap_radius(dabs: Int) -> F64 { if dabs == 0 { 2.4 } else { 4.8 * F64(dabs).cbrt() } }
+pub fn heap_radius(dabs: Int) -> F64 {
+  if dabs == 0 { 2.4 } else { 4.8 * F64(dabs).cbrt() }
+}
 
 // The ring that marks a suggestion, round a heap of that many dabs.
 pub fn mark_radius(dabs: Int) -> F64 { heap_radius(max(dabs, 1)) + 5.0 }
