@@ -1,5 +1,9 @@
+import json
 import test_tabs { BrowserTab, css, open_tab }
+import ./advice { advise }
+import ./gold { Gold }
 import ./helpers { captions, heaped_on_dusk, keep_gold, point, pot, press, rates }
+import ./rhythms { Rhythm }
 
 with test_tabs
 
@@ -118,4 +122,69 @@ test "suggestions can be turned off, to tune by ear" {
   tab.click("Suggest dabs")
   expect tab.count(css(".suggested")) == 0
   expect tab.texts(css(".advice")) == ["Too fast", "Too slow", "Too slow"]
+}
+
+const notice = "Another tab changed the work, so that suggestion no longer holds."
+
+fn notices(tab: BrowserTab) -> List<Text> {
+  tab.texts(css(".toast")).map(text => text.replace("×", "").trim())
+}
+
+fn keep_work(tab: BrowserTab, gold: Gold, rhythm: Rhythm, is_heard: Bool = true) {
+  work = "\{\"gold\":{json.encode(gold)},\"rhythm\":{json.encode(rhythm)}}"
+  tab.store(:local, "work", work, is_heard: is_heard)
+}
+
+fn suggested(gold: Gold, bowl: Bowl, rhythm: Rhythm) -> Move? {
+  if advise(gold, bowl, rhythm.target(bowl)) is :make(move) { move } else { none }
+}
+
+// The starting gold, once a bowl's first suggestion for Lilt has been taken.
+fn with_first_dab_on(bowl: Bowl) -> Gold {
+  mended = Gold.as_mended()
+  mended.after(suggested(mended, bowl, :lilt) else panic("each bowl starts out of time"))
+}
+
+type Way = button | ring
+
+fn take_suggestion(tab: BrowserTab, bowl: Bowl, move: Move, way: Way) {
+  match way {
+    :button => tab.click(css(".{bowl.name} .advice button"))
+    :ring => {
+      place = place_spot(move.dab.spot)
+      tab.point_at("{bowl.title} bowl", place.x, place.y)
+      tab.pointer_down()
+      tab.pointer_up()
+    }
+  }
+}
+
+fn take_dusks_first(tab: BrowserTab, way: Way) {
+  move = suggested(Gold.as_mended(), :dusk, :lilt) else panic("Dusk starts out of time")
+  take_suggestion(tab, :dusk, move, way)
+}
+
+test "a suggestion that another tab has just taken isn't taken again" {
+  tab = open_tab("/")
+  keep_gold(tab, with_first_dab_on(:dusk), is_heard: false)
+  take_dusks_first(tab, each(Way.all))
+  expect rates(tab)[0] == "48.1" and tab.texts(css(".dusk .advice")) == ["In time"]
+  expect pot(tab) == 85 and notices(tab) == [notice] and tab.is_disabled("Undo")
+}
+
+test "a suggestion for a rhythm that another tab has just left isn't taken" {
+  tab = open_tab("/")
+  keep_work(tab, Gold.as_mended(), :steps, is_heard: false)
+  take_dusks_first(tab, each(Way.all))
+  expect tab.texts(css(".dusk .rate")) == ["37.2 pulses a minute, aiming for 30"]
+  expect pot(tab) == 86 and notices(tab) == [notice]
+}
+
+test "a suggestion is taken as usual when another tab has just painted another bowl" {
+  tab = open_tab("/")
+  keep_gold(tab, with_first_dab_on(:tide), is_heard: false)
+  take_dusks_first(tab, each(Way.all))
+  expect rates(tab) == ["48.1", "29.9", "21.0"] and pot(tab) == 84 and notices(tab).is_empty()
+  tab.click("Undo")
+  expect rates(tab) == ["37.2", "29.9", "21.0"] and pot(tab) == 85
 }
