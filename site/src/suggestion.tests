@@ -1,7 +1,8 @@
 import json
+import random
 import test_tabs { BrowserTab, css, open_tab }
 import ./advice { advise }
-import ./gold { Gold }
+import ./gold { Dab, Gold, Tool }
 import ./helpers { captions, heaped_on_dusk, keep_gold, point, pot, press, rates }
 import ./rhythms { Rhythm }
 
@@ -145,16 +146,20 @@ fn with_first_dab_on(bowl: Bowl) -> Gold {
   mended.after(suggested(mended, bowl, :lilt) else panic("each bowl starts out of time"))
 }
 
-type Way = button | ring
+type Way = button | ring | enter_on_ring
 
 fn take_suggestion(tab: BrowserTab, bowl: Bowl, move: Move, way: Way) {
+  (surface, place) = ("{bowl.title} bowl", place_spot(move.dab.spot))
   match way {
     :button => tab.click(css(".{bowl.name} .advice button"))
     :ring => {
-      place = place_spot(move.dab.spot)
-      tab.point_at("{bowl.title} bowl", place.x, place.y)
+      tab.point_at(surface, place.x, place.y)
       tab.pointer_down()
       tab.pointer_up()
+    }
+    :enter_on_ring => {
+      tab.point_at(surface, place.x, place.y)
+      tab.press_in(surface, "enter")
     }
   }
 }
@@ -187,4 +192,56 @@ test "a suggestion is taken as usual when another tab has just painted another b
   expect rates(tab) == ["48.1", "29.9", "21.0"] and pot(tab) == 84 and notices(tab).is_empty()
   tab.click("Undo")
   expect rates(tab) == ["37.2", "29.9", "21.0"] and pot(tab) == 85
+}
+
+fn paint_at_random(edit gold: Gold, dabs: Int, edit dice: random.Rng) {
+  for _ in 0..dabs {
+    bowl = Bowl.all[dice.below(3)]
+    gold.make(Move { tool: :brush, dab: Dab { bowl, spot: bowl.spots()[dice.below(28)] } })
+  }
+}
+
+type Meddling = takes_it | paints | empties_the_pot | scrapes_bare | starts_over | chooses
+
+test "whatever another tab has done, a suggestion moves gold only if it's still the suggestion" {
+  set_time_limit(120s)
+  way = each(Way.all)
+  tab = open_tab("/")
+  var dice = random.new(1), outcomes = Set<(Tool, Bool)>()
+  for round in 0..24 {
+    bowl = Bowl.all[dice.below(3)]
+    var gold = Gold(), rhythm = Rhythm.all[dice.below(6)]
+    paint_at_random(edit gold, dice.below(30), edit dice)
+    for _ in 0..dice.below(12) {
+      gold.make(Move { tool: :brush, dab: Dab { bowl, spot: bowl.spots()[0] } })
+    }
+
+    offered = suggested(gold, bowl, rhythm) else continue
+    keep_work(tab, gold, rhythm)
+    tab.press(if offered.tool == :brush { "b" } else { "x" })
+    match Meddling.all[round % 6] {
+      :takes_it => gold.make(offered)
+      :paints => paint_at_random(edit gold, 1, edit dice)
+      :empties_the_pot => paint_at_random(edit gold, 108, edit dice)
+      :scrapes_bare => gold.scrape_bare(Bowl.all[dice.below(3)])
+      :starts_over => gold = Gold.as_mended()
+      :chooses => rhythm = Rhythm.all[dice.below(6)]
+    }
+
+    keep_work(tab, gold, rhythm, is_heard: false)
+    take_suggestion(tab, bowl, offered, way)
+    if pot(tab) != gold.pot {
+      target = F64(rhythm.target(bowl)) / 10.0
+      expect (shown_rate(tab, bowl) - target).abs() < (F64(gold.rate(bowl)) / 10.0 - target).abs()
+    }
+
+    holds = suggested(gold, bowl, rhythm) == offered
+    if holds { gold.make(offered) }
+    expect rates(tab) == Bowl.all.map(it => per_minute(gold.rate(it))) and pot(tab) == gold.pot
+    expect notices(tab) == if holds { [] } else { [notice] }
+    if not holds { tab.click("Dismiss") }
+    outcomes.add((offered.tool, holds))
+  }
+
+  expect outcomes.size == 4
 }
