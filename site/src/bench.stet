@@ -14,6 +14,26 @@ fn Work.note_any_find(edit self) {
   if @rhythm.is_kept_by(@gold) and not @found.has(@rhythm) { @found.push(@rhythm) }
 }
 
+// Makes a move that was suggested, unless the gold or the rhythm has changed so that it no longer
+// is.
+fn Work.follow(edit self, move: Move) {
+  spec bowl = move.dab.bowl
+  spec target = (old @rhythm).target(bowl)
+  claim if advise(old @gold, bowl, target) == :make(move) {
+    @gold == (old @gold).after(move)
+  } else {
+    identical(self, old self)
+  }
+
+  // Whatever was suggested, and for whatever work, gold that moves brings its bowl closer.
+  claim identical(@gold, old @gold)
+    or (@gold.rate(bowl) - target).abs() < ((old @gold).rate(bowl) - target).abs()
+
+  if advise(@gold, move.dab.bowl, @rhythm.target(move.dab.bowl)) == :make(move) {
+    @gold = @gold.after(move)
+  }
+}
+
 live saved =
   storage.slot("work", Work { gold: Gold.as_mended() }, on.outside_change: hear_other_tab())
 
@@ -53,37 +73,43 @@ fn latest_gold() -> Gold {
   @gold
 }
 
-fn change_gold(change: pure fn(edit Gold)) {
+fn save(change: pure fn(edit Work)) {
   @saved.change(it => {
-    change(edit it.gold)
+    change(edit it)
     it.note_any_find()
   })
 
   @own_gold = @gold
 }
 
-// Returns false if there's no dab to paint with or to scrape off.
-pub fn make(move: Move) -> Bool {
+// Makes a change that Undo can take back. Returns false if it moved no gold.
+fn change_gold(change: pure fn(edit Work)) -> Bool {
   before = latest_gold()
-  change_gold(it => it.make(move))
+  save(change)
   if @gold == before { return false }
   @history.record(before)
   true
 }
 
+// Returns false if there's no dab to paint with or to scrape off.
+pub fn make(move: Move) -> Bool { change_gold(it => it.gold.make(move)) }
+
+// Returns false if the move is no longer its bowl's suggestion.
+pub fn follow(move: Move) -> Bool { change_gold(it => it.follow(move)) }
+
 pub fn scrape_bare(bowl: Bowl) {
   before = latest_gold()
   @history.record(before)
-  change_gold(it => it.scrape_bare(bowl))
+  save(it => it.gold.scrape_bare(bowl))
 }
 
 pub fn start_over() {
   before = latest_gold()
   @history.record(before)
-  change_gold(it => it = Gold.as_mended())
+  save(it => it.gold = Gold.as_mended())
 }
 
 pub fn undo_last() {
   var earlier = latest_gold()
-  if @history.undo(edit earlier) { change_gold(it => it = copy earlier) }
+  if @history.undo(edit earlier) { save(it => it.gold = copy earlier) }
 }

@@ -95,9 +95,10 @@ pub action rub_briefly(bowl: Bowl, strength: F64) {
 
 // Paints or scrapes a dab, and taps the bowl so that its new pulse is heard. The dab that completes
 // a rhythm sets all three singing. Returns false if the move can't be made.
-pub fn gild(move: Move) -> ignorable Bool {
+pub fn gild(move: Move, is_suggested: Bool = false) -> ignorable Bool {
   was_in_rhythm = copy bench.is_in_rhythm
-  if not bench.make(move) { return false }
+  is_made = if is_suggested { bench.follow(move) } else { bench.make(move) }
+  if not is_made { return false }
   if bench.is_in_rhythm and not was_in_rhythm {
     play_together()
   } else if not is_rubbed(move.dab.bowl) {

@@ -1,5 +1,6 @@
 // The suggested dab, as a mark on its seam and as a button under the bowl.
 import icons { Icon }
+import widgets/toasts
 import ./bench
 import ./bowls { Bowl }
 import ./gold { Move }
@@ -14,6 +15,13 @@ pub fn marked_spot(bowl: Bowl) -> Spot? {
   }
 
   none
+}
+
+// Takes a suggestion that's shown. Returns false, and says why, if it no longer holds.
+pub fn accept(move: Move) -> ignorable Bool {
+  if player.gild(move, is_suggested: true) { return true }
+  toasts.show("Another tab changed the work, so that suggestion no longer holds.")
+  false
 }
 
 pub view SuggestedSpot(bowl: Bowl) {
@@ -47,7 +55,7 @@ pub view Suggestion(bowl: Bowl) {
       _ if not bench.wants_advice => <p>
         if bench.gold.rate(bowl) < bench.rhythm.target(bowl) { "Too slow" } else { "Too fast" }
       </p>
-      :make(move) => <button on.click={player.gild(move)}>{offer(move)}</button>
+      :make(move) => <button on.click={accept(move)}>{offer(move)}</button>
       :stuck => <p>"No one dab helps. Scrape some gold back into the pot."</p>
     }
   </div>

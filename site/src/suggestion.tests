@@ -245,3 +245,13 @@ test "whatever another tab has done, a suggestion moves gold only if it's still 
 
   expect outcomes.size == 4
 }
+
+test "a press on a ring that no longer holds doesn't go on as a stroke" {
+  tab = open_tab("/")
+  keep_gold(tab, heaped_on_dusk(3))
+  keep_gold(tab, heaped_on_dusk(4), is_heard: false)
+  point(tab, helpers.outer_spot)
+  tab.pointer_down()
+  point(tab, helpers.third_spot)
+  expect pot(tab) == 104 and notices(tab) == [notice]
+}

@@ -57,12 +57,18 @@ pub view Surface(bowl: Bowl) {
     :away => :nothing
   }
 
-  fn use_tool(tool: Tool, spot: Spot) {
-    if player.gild(Move { tool, dab: Dab { bowl, spot } }) { return }
-    toasts.show(match tool {
-      :brush => "The pot is empty. Scrape some gold off to use it again."
-      :scraper => "There's no dab there to scrape off."
-    })
+  // Returns false if the press was for a suggestion that no longer holds, and so is over.
+  fn use_tool(tool: Tool, spot: Spot) -> ignorable Bool {
+    move = Move { tool, dab: Dab { bowl, spot } }
+    if tool == bench.tool and @picture.marked == spot { return suggestion.accept(move) }
+    if not player.gild(move) {
+      toasts.show(match tool {
+        :brush => "The pot is empty. Scrape some gold off to use it again."
+        :scraper => "There's no dab there to scrape off."
+      })
+    }
+
+    true
   }
 
   fn press(event: PointerEvent) {
@@ -73,8 +79,7 @@ pub view Surface(bowl: Bowl) {
     point = point_of(event)
     @hand = :over(point)
     if @aim is :seam(spot) {
-      use_tool(tool, spot)
-      @drag = :painting(tool, Stroke(bowl, spot, point))
+      @drag = if use_tool(tool, spot) { :painting(tool, Stroke(bowl, spot, point)) } else { none }
     } else {
       if @aim is :metal(bearing) { player.strike_at(bowl, bearing) }
       @drag = :rubbing(Circling(point, event.time_stamp))
