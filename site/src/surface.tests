@@ -116,6 +116,21 @@ test "the keyboard paints and scrapes" {
   expect rates(tab)[0] == "26.6" and pot(tab) == 87
 }
 
+fn hold(tab: BrowserTab, key: Str, repeats: Int) {
+  tab.key_down(key)
+  for _ in 0..repeats { tab.key_repeat(key) }
+  tab.key_up(key)
+}
+
+test "a key that's held on a seam moves one dab" {
+  tab = open_tab("/")
+  tab.press_in(dusk, "right")
+  hold(tab, "enter", 30)
+  expect rates(tab)[0] == "48.5" and pot(tab) == 85
+  hold(tab, "delete", 30)
+  expect rates(tab)[0] == "37.2" and pot(tab) == 86
+}
+
 test "a bowl leaves the browser's shortcuts alone, such as Alt and an arrow for going back" {
   tab = open_tab("/")
   tab.press_in(dusk, "right")
