@@ -131,6 +131,46 @@ test "a key that's held on a seam moves one dab" {
   expect rates(tab)[0] == "37.2" and pot(tab) == 86
 }
 
+// Two dabs have been painted on a heap of eight, so each of these could move gold more than once.
+test "no key on any control moves more gold for being held" {
+  set_time_limit(120s)
+  (control, key) = each(
+    (dusk, "enter"),
+    (dusk, "space"),
+    (dusk, "delete"),
+    (dusk, "backspace"),
+    (css(".tide .advice button"), "enter"),
+    (css(".tide .advice button"), "space"),
+    ("Undo", "enter"),
+    ("Undo", "space"),
+  )
+
+  tab = open_tab("/")
+  keep_gold(tab, heaped_on_dusk(8))
+  for step in ["right", "enter", "enter"] { tab.press_in(dusk, step) }
+  if control != dusk { tab.focus(control) }
+  hold(tab, key, 3)
+  expect (pot(tab) - 98).abs() == 1
+}
+
+test "an arrow that's held goes on along the seams" {
+  (key, repeats) = each(("right", 1), ("down", 1), ("left", 27), ("up", 27))
+  tab = open_tab("/")
+  tab.focus(dusk)
+  hold(tab, key, repeats)
+  expect captions(tab) == ["A dab here: 37.2 → 43.9"]
+}
+
+test "Space doesn't scroll the page for being held on a seam" {
+  tab = open_tab("/")
+  tab.resize(390, 800)
+  tab.press_in(dusk, "right")
+  top = tab.bounding_box(dusk).y
+  hold(tab, "space", 3)
+  wait(500ms)
+  expect tab.bounding_box(dusk).y == top
+}
+
 test "a bowl leaves the browser's shortcuts alone, such as Alt and an arrow for going back" {
   tab = open_tab("/")
   tab.press_in(dusk, "right")
