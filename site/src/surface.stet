@@ -133,6 +133,7 @@ pub view Surface(bowl: Bowl) {
     match (event.key, @aim) {
       ("ArrowRight" | "ArrowDown", _) => step_along_seams(1)
       ("ArrowLeft" | "ArrowUp", _) => step_along_seams(-1)
+      ("Enter" | " " | "Backspace" | "Delete", :seam(_)) if event.repeat => {}
       ("Enter" | " ", :seam(spot)) => use_tool(bench.tool, spot)
       ("Enter" | " ", _) => player.strike(bowl)
       ("Backspace" | "Delete", :seam(spot)) => use_tool(:scraper, spot)
