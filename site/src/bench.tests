@@ -1,7 +1,10 @@
 import json
 import test_tabs { BrowserTab, css, open_tab, wait }
 import ./gold { Dab }
-import ./helpers { captions, heaped_on_dusk, keep_gold, outer_spot, pot, press, rates, second_spot }
+import ./helpers {
+  captions, heaped_on_dusk, keep_gold, outer_spot, point, pot, press, rates, second_spot,
+}
+import ./perspective { place_spot }
 
 with test_tabs
 
@@ -157,4 +160,21 @@ test "a bowl that was struck while bare starts to pulse when its gold comes back
   tab.click("Strike Dusk")
   tab.click("Undo")
   expect captions(tab) == ["Two pitches, beating"]
+}
+
+test "one Undo takes back a whole stroke" {
+  tab = open_tab("/")
+  for i, spot in Bowl.dusk.seams()[0].spots {
+    place = place_spot(spot)
+    point(tab, (place.x, place.y))
+    if i == 0 { tab.pointer_down() }
+  }
+
+  tab.pointer_up()
+  expect rates(tab)[0] == "74.4" and pot(tab) == 73
+  tab.click(css(".tide .advice button"))
+  tab.click("Undo")
+  expect rates(tab) == ["74.4", "18.0", "21.0"] and pot(tab) == 73
+  tab.click("Undo")
+  expect rates(tab) == ["37.2", "18.0", "21.0"] and pot(tab) == 86 and tab.is_disabled("Undo")
 }
