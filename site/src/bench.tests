@@ -1,4 +1,5 @@
 import json
+import random
 import test_tabs { BrowserTab, css, open_tab, wait }
 import ./gold { Dab }
 import ./helpers {
@@ -177,4 +178,132 @@ test "one Undo takes back a whole stroke" {
   expect rates(tab) == ["74.4", "18.0", "21.0"] and pot(tab) == 73
   tab.click("Undo")
   expect rates(tab) == ["37.2", "18.0", "21.0"] and pot(tab) == 86 and tab.is_disabled("Undo")
+}
+
+// A finger that's down, and how far along its bowl's first seam it has got.
+data Finger { tool: Tool, place: Int = 0 }
+
+// From the first finger's press to the last one's release. Only a `whole` spell can be undone.
+type Spell = nothing_moved | whole(began_with: Gold) | broken_into
+
+// A plain model of Undo. `earlier` has the gold from before each finished spell.
+data Table {
+  gold: Gold = Gold.as_mended(),
+  earlier: List<Gold> = [],
+  fingers: Map<Bowl, Finger> = Map(),
+  spell: Spell = :nothing_moved,
+}
+
+fn Table.touch(edit self, bowl: Bowl, finger: Finger) {
+  @fingers[bowl] = finger
+  after =
+    @gold.after(Move { tool: finger.tool, dab: Dab { bowl, spot: bowl.spots()[finger.place] } })
+  if after != @gold and @spell is :nothing_moved { @spell = :whole(@gold) }
+  @gold = after
+}
+
+fn Table.lift(edit self, bowls: [Bowl]) {
+  for bowl in bowls { _ = @fingers.swap_remove(bowl) }
+  if @fingers.size > 0 { return }
+  if @spell is :whole(gold) { @earlier.push(gold) }
+  @spell = :nothing_moved
+}
+
+fn Table.undo(edit self) {
+  if @earlier.is_empty() and @spell is not :whole(_) { return }
+  @lift(Bowl.all)
+  @gold = @earlier.pop() else panic("there's something to undo")
+}
+
+fn Table.paint_in_another_tab(edit self) {
+  @gold.make(Move { tool: :brush, dab: Dab { bowl: :frost, spot: Bowl.frost.spots()[0] } })
+  @earlier.clear()
+  if @spell is :whole(_) { @spell = :broken_into }
+}
+
+test "Undo takes back whole strokes, however fingers, Undo and another tab come between" {
+  set_time_limit(180s)
+  var dice = random.new(each(1, 2, 3, 4)), model = Table {}
+  tab = open_tab("/")
+  keep_gold(tab, model.gold)
+  tab.click("Suggest dabs")
+  var places = Map<Bowl, Int>()
+  for _ in 0..60 {
+    bowl = Bowl.all[dice.below(2)]
+    (surface, finger) = ("{bowl.title} bowl", Int(bowl) + 1)
+    match (dice.below(12), places.get(bowl)) {
+      (0 | 1, _) => {
+        tab.press("ctrl+z")
+        model.undo()
+      }
+      (2, _) => {
+        model.paint_in_another_tab()
+        keep_gold(tab, model.gold, is_heard: dice.chance(0.5))
+      }
+      (_, none) => {
+        in_hand = Tool.all[dice.below(2)]
+        tab.press(if in_hand == :brush { "b" } else { "x" })
+        at = place_spot(bowl.spots()[0])
+        tab.finger_down(surface, at.x, at.y, finger: finger)
+        places[bowl] = 0
+        model.touch(bowl, Finger { tool: in_hand })
+      }
+      (3..=6, some(place)) if place < 4 => {
+        at = place_spot(bowl.spots()[place + 1])
+        tab.finger_move(surface, at.x, at.y, finger: finger)
+        places[bowl] = place + 1
+        if model.fingers.get(bowl) is some(held) {
+          model.touch(bowl, Finger { ..held, place: held.place + 1 })
+        }
+      }
+      (7, _) => {
+        tab.cancel_touch()
+        places.clear()
+        model.lift(Bowl.all)
+      }
+      else => {
+        tab.finger_up(finger: finger)
+        _ = places.swap_remove(bowl)
+        model.lift([bowl])
+      }
+    }
+
+    expect saved_work(tab).gold == model.gold
+  }
+}
+
+test "what a key does during a stroke is taken back with it" {
+  tab = open_tab("/")
+  point(tab, outer_spot)
+  tab.pointer_down()
+  tab.press("enter")
+  point(tab, second_spot)
+  tab.pointer_up()
+  expect pot(tab) == 83
+  tab.click("Undo")
+  expect pot(tab) == 86 and tab.is_disabled("Undo")
+}
+
+test "a stroke that loses the focus is a step by itself" {
+  tab = open_tab("/")
+  point(tab, outer_spot)
+  tab.pointer_down()
+  tab.press_in(css(".tide .advice button"), "enter")
+  tab.press("ctrl+z")
+  expect rates(tab) == ["48.5", "18.0", "21.0"]
+}
+
+test "a press that moves no gold leaves nothing to undo" {
+  (latest, button) = each(
+    (heaped_on_dusk(3), "Scrape"),
+    (Gold(), "Scrape Dusk bare"),
+    (Gold.as_mended(), "Start over"),
+  )
+
+  tab = open_tab("/")
+  keep_gold(tab, heaped_on_dusk(3))
+  keep_gold(tab, latest, is_heard: false)
+  tab.click(button)
+  if button == "Scrape" { press(tab, second_spot) }
+  expect pot(tab) == latest.pot and tab.is_disabled("Undo")
 }
