@@ -39,6 +39,12 @@ live saved =
 
 var history = undo.History<Gold>.new()
 
+// The bowls that have a stroke under way. All that's done until the last one ends is a single step,
+// which is recorded at its first change. If another tab then empties the history, it isn't recorded
+// again, since Undo would take back only a part.
+var strokes = Set<Bowl>()
+var is_mid_step = false
+
 // The gold as this tab's last change left it.
 var own_gold: Gold? = none
 
@@ -83,12 +89,21 @@ fn save(change: pure fn(edit Work)) {
 }
 
 // Makes a change that Undo can take back. Returns false if it moved no gold.
-fn change_gold(change: pure fn(edit Work)) -> Bool {
+fn change_gold(change: pure fn(edit Work)) -> ignorable Bool {
   before = latest_gold()
   save(change)
   if @gold == before { return false }
-  @history.record(before)
+  if not @is_mid_step { @history.record(before) }
+  @is_mid_step = not @strokes.is_empty()
   true
+}
+
+pub fn begin_stroke(bowl: Bowl) { @strokes.add(bowl) }
+pub fn has_stroke(bowl: Bowl) -> Bool { @strokes.has(bowl) }
+
+pub fn end_stroke(bowl: Bowl) {
+  _ = @strokes.swap_remove(bowl)
+  if @strokes.is_empty() { @is_mid_step = false }
 }
 
 // Returns false if there's no dab to paint with or to scrape off.
@@ -97,19 +112,13 @@ pub fn make(move: Move) -> Bool { change_gold(it => it.gold.make(move)) }
 // Returns false if the move is no longer its bowl's suggestion.
 pub fn follow(move: Move) -> Bool { change_gold(it => it.follow(move)) }
 
-pub fn scrape_bare(bowl: Bowl) {
-  before = latest_gold()
-  @history.record(before)
-  save(it => it.gold.scrape_bare(bowl))
-}
+pub fn scrape_bare(bowl: Bowl) { change_gold(it => it.gold.scrape_bare(bowl)) }
+pub fn start_over() { change_gold(it => it.gold = Gold.as_mended()) }
 
-pub fn start_over() {
-  before = latest_gold()
-  @history.record(before)
-  save(it => it.gold = Gold.as_mended())
-}
-
+// This ends any stroke that's under way, or the rest of it would be a step of its own.
 pub fn undo_last() {
   var earlier = latest_gold()
-  if @history.undo(edit earlier) { save(it => it.gold = copy earlier) }
+  if not @history.undo(edit earlier) { return }
+  for bowl in Bowl.all { end_stroke(bowl) }
+  save(it => it.gold = copy earlier)
 }

@@ -71,15 +71,23 @@ pub view Surface(bowl: Bowl) {
     true
   }
 
+  fn end_drag() {
+    @drag = none
+    bench.end_stroke(bowl)
+  }
+
   fn press(event: PointerEvent) {
     if @drag is not none and event.id != @pointer { return }
     tool = tool_for(event, bench.tool) else return
+    end_drag()
     @pointer = event.id
     @corner = corner_of(event)
     point = point_of(event)
     @hand = :over(point)
     if @aim is :seam(spot) {
-      @drag = if use_tool(tool, spot) { :painting(tool, Stroke(bowl, spot, point)) } else { none }
+      bench.begin_stroke(bowl)
+      @drag = :painting(tool, Stroke(bowl, spot, point))
+      if not use_tool(tool, spot) { end_drag() }
     } else {
       if @aim is :metal(bearing) { player.strike_at(bowl, bearing) }
       @drag = :rubbing(Circling(point, event.time_stamp))
@@ -101,7 +109,7 @@ pub view Surface(bowl: Bowl) {
     point = point_of(event)
     @hand = :over(point)
     allow_for_shift(event)
-    if edit @drag is some(:painting(tool, stroke)) {
+    if bench.has_stroke(bowl) and edit @drag is some(:painting(tool, stroke)) {
       moves = stroke.move_to(point).map(spot => Move { tool, dab: Dab { bowl, spot } })
       for move in moves { player.gild(move) }
     }
@@ -113,13 +121,13 @@ pub view Surface(bowl: Bowl) {
   }
 
   fn release(event: PointerEvent) {
-    if event.id == @pointer { @drag = none }
+    if event.id == @pointer { end_drag() }
   }
 
   // A button that's let go in another window may never be reported.
   fn let_go() {
     @hand = :away
-    @drag = none
+    end_drag()
   }
 
   fn step_along_seams(steps: Int) {
