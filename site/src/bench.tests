@@ -1,6 +1,6 @@
 import json
 import random
-import test_tabs { BrowserTab, css, open_tab, wait }
+import test_tabs { BrowserTab, css, open_blank_tab, open_tab, wait }
 import ./gold { Dab }
 import ./helpers {
   captions, heaped_on_dusk, keep_gold, outer_spot, point, pot, press, rates, second_spot,
@@ -145,6 +145,26 @@ test "saved gold that doesn't add up is set aside" {
   tab.store(:local, "work", `{"gold":{"pot":500,"dabs":[]}}`)
   tab.reload()
   expect pot(tab) == 86
+}
+
+fn says_work_is_unread(tab: BrowserTab) -> Bool {
+  tab.is_visible("Your saved work couldn't be read, and has been set aside.")
+}
+
+fn open_with_saved(text: Str) -> BrowserTab {
+  tab = open_blank_tab()
+  tab.store(:local, "work", text)
+  tab.visit("/")
+  tab
+}
+
+test "the page says that saved work couldn't be read, until there's new work" {
+  tab = open_with_saved("\{broken")
+  expect rates(tab) == ["37.2", "18.0", "21.0"] and pot(tab) == 86 and says_work_is_unread(tab)
+  press(tab, outer_spot)
+  tab.reload()
+  expect rates(tab)[0] == "48.5" and not says_work_is_unread(tab)
+  expect tab.stored(:local, "work.unread") == "\{broken"
 }
 
 test "the bowls can still be painted when nothing can be saved" {
