@@ -167,6 +167,60 @@ test "the page says that saved work couldn't be read, until there's new work" {
   expect tab.stored(:local, "work.unread") == "\{broken"
 }
 
+test "any work that can't be read gets a notice, and no other does" {
+  mended = json.encode(Gold.as_mended())
+  (text, is_readable) = each<(Text, Bool)>(
+    ("", false),
+    ("null", false),
+    (`{"gold":{"pot":500,"dabs":[]}}`, false),
+    (`{"gold":{"pot":107,"dabs":[{"bowl":"dusk","spot":{"bearing":1,"reach":1}}]}}`, false),
+    ("\{\"gold\":{mended},\"rhythm\":\"waltz\"}", false),
+    ("\{\"gold\":{mended},\"rhythm\":\"rain\"}", true),
+    (`{"gold":{"pot":108,"dabs":[]}}`, true),
+  )
+
+  tab = open_tab("/")
+  expect not says_work_is_unread(tab)
+  tab.store(:local, "work", text)
+  expect says_work_is_unread(tab) != is_readable
+  tab.reload()
+  expect says_work_is_unread(tab) != is_readable
+}
+
+test "work isn't set aside without a notice, even by the first change that comes upon it" {
+  tab = open_tab("/")
+  if each(true, false) { keep_gold(tab, Gold.as_mended()) }
+  tab.store(:local, "work", "\{broken", is_heard: false)
+  tab.click(each<Text>("Rain, 4 : 5 : 6", "Scrape Dusk bare", css(".dusk .advice button")))
+  expect tab.stored(:local, "work.unread") == "\{broken" and says_work_is_unread(tab)
+}
+
+test "the notice stays until it's dismissed, and returns only while the work is unreadable" {
+  tab = open_with_saved("\{broken")
+  tab.click("Dismiss")
+  expect not says_work_is_unread(tab)
+  tab.reload()
+  tab.click("Scrape Dusk bare")
+  wait(1h)
+  expect says_work_is_unread(tab)
+  tab.click("Dismiss")
+  tab.click("Undo")
+  keep_gold(tab, heaped_on_dusk(3))
+  expect not says_work_is_unread(tab)
+}
+
+test "the notice covers no control" {
+  (width, height) = each((340, 640), (768, 1024), (1280, 720))
+  tab = open_with_saved("\{broken")
+  tab.resize(width, height)
+  notice = tab.bounding_box(css(".unread"))
+  controls = tab.bounding_boxes(css("button:not(.unread *), input, .surface"))
+  expect not controls.any(control => control.overlaps(notice))
+  expect not tab.overflows_horizontally(css("html"))
+  tab.click("Dismiss")
+  expect not says_work_is_unread(tab)
+}
+
 test "the bowls can still be painted when nothing can be saved" {
   tab = open_tab("/")
   tab.set_storage_full(true)
