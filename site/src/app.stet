@@ -55,6 +55,12 @@ view Page() {
         "This browser won't make sound here, but you can still watch the bowls pulse."
       </p>
     }
+    if bench.has_unread_notice {
+      <div class="alert warning unread" role="alert">
+        <p>"Your saved work couldn't be read, and has been set aside."</p>
+        <button class="small" on.click={bench.dismiss_unread_notice()}>"Dismiss"</button>
+      </div>
+    }
     <div class="stations">
       for bowl in Bowl.all { <Station bowl={bowl}/> }
     </div>

@@ -37,6 +37,15 @@ fn Work.follow(edit self, move: Move) {
 live saved =
   storage.slot("work", Work { gold: Gold.as_mended() }, on.outside_change: hear_other_tab())
 
+// This outlasts the next save, which moves the unreadable text to "work.unread".
+pub var has_unread_notice = false
+
+task notice_unread_work {
+  run while @saved.is_unreadable
+
+  @has_unread_notice = true
+}
+
 var history = undo.History<Gold>.new()
 
 // The bowls that have a stroke under way. All that's done until the last one ends is a single step,
@@ -62,11 +71,13 @@ pub live found = @saved.value.found
 pub live is_in_rhythm = @rhythm.is_kept_by(@gold)
 pub live can_undo = @history.can_undo()
 
+pub fn dismiss_unread_notice() { @has_unread_notice = false }
 pub fn pick_up(tool: Tool) { @tool = tool }
 pub fn want_advice(is_wanted: Bool) { @wants_advice = is_wanted }
 pub fn advice_for(bowl: Bowl) -> Advice { advise(@gold, bowl, @rhythm.target(bowl)) }
 
 pub fn choose(rhythm: Rhythm) {
+  look_for_news()
   @saved.change(it => {
     it.rhythm = rhythm
     it.note_any_find()
@@ -74,8 +85,16 @@ pub fn choose(rhythm: Rhythm) {
 }
 
 // News of another tab's save takes a moment to arrive, so a change starts by looking for one.
-fn latest_gold() -> Gold {
+fn look_for_news() {
+  was_unreadable = copy @saved.is_unreadable
   @saved.read_again()
+
+  // The change will have saved over it before the task can notice.
+  if @saved.is_unreadable and not was_unreadable { @has_unread_notice = true }
+}
+
+fn latest_gold() -> Gold {
+  look_for_news()
   @gold
 }
 

@@ -209,6 +209,13 @@ test "the notice stays until it's dismissed, and returns only while the work is 
   expect not says_work_is_unread(tab)
 }
 
+test "the save that sets work aside doesn't bring back a notice that was dismissed" {
+  tab = open_with_saved("\{broken")
+  tab.click("Dismiss")
+  tab.click(each("Rain, 4 : 5 : 6", "Scrape Dusk bare"))
+  expect tab.stored(:local, "work.unread") == "\{broken" and not says_work_is_unread(tab)
+}
+
 test "the notice covers no control" {
   (width, height) = each((340, 640), (768, 1024), (1280, 720))
   tab = open_with_saved("\{broken")
