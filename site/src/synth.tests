@@ -66,6 +66,23 @@ test "a bowl is heard to pulse at its rate, whether it's struck or rubbed" {
   expect count_pulses(play(bowl, [:retune(1200), touch], 5, side: side)) == 10
 }
 
+// The glow is drawn from the ring's level and swell. Each tenth of a second is compared at its
+// middle, where a full note on one side of Tide has this strength.
+test "the sound swells and dips just when the ring does, from a strike and through a new rate" {
+  full_strength = volume * 0.5.sqrt() / 2.0
+  var synth = Synth(Chorus(), F64(sample_rate)), seen = Chorus()
+  for touch in [Touch.retune(600), :strike(0.9, each(0.5, 0.2)), :retune(each(372, 900))] {
+    synth.feel(:tide, touch)
+    seen.feel(:tide, touch)
+    for tenth in record(edit synth, 2).chunks(sample_rate / 10) {
+      seen.advance(0.05)
+      glow = seen.ring(:tide).level * seen.ring(:tide).swell()
+      expect (strength_at(tenth, 330.0) / full_strength).is_near(glow, 0.05)
+      seen.advance(0.05)
+    }
+  }
+}
+
 test "the sound has the two pitches that the page names" {
   samples = play(:dusk, [:retune(1200), :rub(0.8)], 8)[4 * sample_rate..]
   expect strength_at(samples, 220.0) > 0.03 and strength_at(samples, 218.0) > 0.03

@@ -29,15 +29,15 @@ export function device(sampleRate = 48_000) {
 
 export async function record(page, seconds) {
   await until("the page's sound is on", () => page.run(() => window.tapped?.state === "running"));
-  const { sampleRate, channels } = await page.run(async (seconds) => {
+  const { sampleRate, start, channels } = await page.run(async (seconds) => {
     const { port } = await tapped.recorder;
     port.postMessage(Math.round(seconds * tapped.sampleRate));
     const { data } = await new Promise((resolve) => (port.onmessage = resolve));
     const encode = (samples) => btoa(Array.from(new Uint8Array(samples.buffer), (it) => String.fromCharCode(it)).join(""));
-    return { sampleRate: tapped.sampleRate, channels: data.map(encode) };
+    return { sampleRate: tapped.sampleRate, start: data.start, channels: data.channels.map(encode) };
   }, seconds);
   const [left, right] = channels.map((text) => {
-    return new Channel(new Float32Array(Uint8Array.from(Buffer.from(text, "base64")).buffer), sampleRate);
+    return new Channel(new Float32Array(Uint8Array.from(Buffer.from(text, "base64")).buffer), sampleRate, start);
   });
   return { left, right };
 }
@@ -58,10 +58,16 @@ function lowestPoint(strengths) {
   return (before - after) / (2 * (before - 2 * middle + after));
 }
 
+// Its times are on the device's clock, as `start` is.
 class Channel {
-  constructor(samples, sampleRate) {
+  constructor(samples, sampleRate, start) {
     this.samples = samples;
     this.sampleRate = sampleRate;
+    this.start = start;
+  }
+
+  firstSound() {
+    return this.start + this.samples.findIndex((sample) => sample !== 0) / this.sampleRate;
   }
 
   peak() {
@@ -113,7 +119,7 @@ class Channel {
       isFalling = !isFalling;
       turn = i;
     });
-    return dips;
+    return dips.map((time) => this.start + time + windowSeconds / 2);
   }
 
   // This needs two dips, and is zero with fewer.

@@ -1,0 +1,34 @@
+#!/usr/bin/env node
+// Compares the instant of each pulse that the built page sends to the loudspeakers with its glow.
+import assert from "node:assert/strict";
+import { test } from "node:test";
+import { assertNear, button, hush, part, shown, untilAudible } from "./support/bowls.mjs";
+import { visit } from "./support/chromium.mjs";
+import { device, record } from "./support/ear.mjs";
+import { dimmest, watch } from "./support/eye.mjs";
+
+// The script that saves that many dabs on Dusk's outermost spot, and no other gold.
+function heapOnDusk(count) {
+  const dabs = Array(count).fill({ bowl: "dusk", spot: { bearing: 305, reach: 86 } });
+  return `localStorage.work = '${JSON.stringify({ gold: { pot: 108 - count, dabs } })}';`;
+}
+
+// Strikes Dusk from silence, once the synthesizer has loaded, and listens and watches.
+async function strike(page) {
+  await page.click(button("Strike a still point of Dusk"));
+  await untilAudible(page);
+  await hush(page);
+  await watch(page, part("Dusk", ".glow"));
+  const [{ left }] = await Promise.all([record(page, 4), page.click(button("Strike Dusk"))]);
+  return { began: left.firstSound(), quietest: left.dips(220), glows: await dimmest(page) };
+}
+
+test("a bowl at 60 a minute is quietest and dimmest 0.5 and 1.5 seconds after it's struck", () =>
+  visit(device() + heapOnDusk(5), async (page) => {
+    assert.equal((await shown(page, "Dusk")).rate, 60);
+    const { began, quietest, glows } = await strike(page);
+    for (const [i, seconds] of [0.5, 1.5].entries()) {
+      assertNear(quietest[i] - began, seconds, 0.02, "the time to a dip");
+      assertNear(quietest[i], glows[i], 0.1, "the instant of a dip");
+    }
+  }));
