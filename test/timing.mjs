@@ -32,3 +32,20 @@ test("a bowl at 60 a minute is quietest and dimmest 0.5 and 1.5 seconds after it
       assertNear(quietest[i], glows[i], 0.1, "the instant of a dip");
     }
   }));
+
+// The script that has the browser report a delay, which a test can change by setting `delay`.
+function delayOf(seconds) {
+  return `window.delay = ${seconds};
+    Object.defineProperty(AudioContext.prototype, "outputLatency", { get: () => delay });`;
+}
+
+function assertSeenWhenHeard({ quietest, glows }, delay) {
+  assert.ok(quietest.length >= 3, "too few pulses were heard");
+  for (const i of [0, 1, 2]) assertNear(quietest[i] + delay, glows[i], 0.1, `a dip that's delayed by ${delay}`);
+}
+
+test("the glow waits for loudspeakers that are a quarter of a second late", () =>
+  visit(device() + delayOf(0.25) + heapOnDusk(10), async (page) => {
+    assert.equal((await shown(page, "Dusk")).rate, 120);
+    assertSeenWhenHeard(await strike(page), 0.25);
+  }));
