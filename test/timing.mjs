@@ -2,6 +2,7 @@
 // Compares the instant of each pulse that the built page sends to the loudspeakers with its glow.
 import assert from "node:assert/strict";
 import { test } from "node:test";
+import { setTimeout as sleep } from "node:timers/promises";
 import { assertNear, button, hush, part, shown, untilAudible } from "./support/bowls.mjs";
 import { visit } from "./support/chromium.mjs";
 import { device, record } from "./support/ear.mjs";
@@ -36,7 +37,7 @@ test("a bowl at 60 a minute is quietest and dimmest 0.5 and 1.5 seconds after it
 // The script that has the browser report a delay, which a test can change by setting `delay`.
 function delayOf(seconds) {
   return `window.delay = ${seconds};
-    Object.defineProperty(AudioContext.prototype, "outputLatency", { get: () => delay });`;
+    Object.defineProperty(AudioContext.prototype, "outputLatency", { get: () => delay, configurable: true });`;
 }
 
 function assertSeenWhenHeard({ quietest, glows }, delay) {
@@ -48,4 +49,47 @@ test("the glow waits for loudspeakers that are a quarter of a second late", () =
   visit(device() + delayOf(0.25) + heapOnDusk(10), async (page) => {
     assert.equal((await shown(page, "Dusk")).rate, 120);
     assertSeenWhenHeard(await strike(page), 0.25);
+  }));
+
+// Dusk is singing at 48 a minute, so no delay here is as long as half a pulse.
+async function assertStillInStep(page, delay) {
+  await record(page, 1);
+  await watch(page, part("Dusk", ".glow"));
+  await record(page, 0.3);
+  const quietest = (await record(page, 3)).left.dips(220);
+  await record(page, delay + 0.3);
+  const glows = await dimmest(page);
+  assert.ok(quietest.length >= 2, "too few pulses were heard");
+  for (const heard of quietest.map((time) => time + delay)) {
+    const [nearest] = glows.toSorted((a, b) => Math.abs(a - heard) - Math.abs(b - heard));
+    assertNear(heard, nearest, 0.1, `a dip that's delayed by ${delay}`);
+  }
+}
+
+async function sing(page) {
+  await page.click(button("Rub Dusk"));
+  await untilAudible(page);
+}
+
+test("a singing bowl's glow follows the delay as it grows, shrinks and stops being reported", () =>
+  visit(device() + delayOf(0) + heapOnDusk(4), async (page) => {
+    await sing(page);
+    for (const delay of [0.55, 0.3]) {
+      await page.run((it) => (window.delay = it), delay);
+      await assertStillInStep(page, delay);
+    }
+
+    await page.run(() => delete AudioContext.prototype.outputLatency && delete AudioContext.prototype.baseLatency);
+    await assertStillInStep(page, 0);
+  }));
+
+test("a singing bowl's glow stays with a sound that has stalled, or been taken away for a while", () =>
+  visit(device() + delayOf(0) + heapOnDusk(4), async (page) => {
+    await sing(page);
+    await page.stallSound(500);
+    await assertStillInStep(page, 0);
+    await page.run(() => tapped.suspend());
+    await sleep(1800);
+    await page.press("b");
+    await assertStillInStep(page, 0);
   }));

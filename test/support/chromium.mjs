@@ -70,8 +70,9 @@ export async function until(what, condition) {
 }
 
 class Page {
-  constructor(send, url) {
-    this.send = send;
+  constructor(browser, sessionId, url) {
+    this.browser = browser;
+    this.send = (method, params) => browser.send(method, params, sessionId);
     this.url = url;
   }
 
@@ -125,6 +126,15 @@ class Page {
     return this.send("Emulation.setDeviceMetricsOverride", { width, height, deviceScaleFactor: 1, mobile: false });
   }
 
+  // Pauses this browser's sound process, as a busy machine would. The page isn't told.
+  async stallSound(milliseconds) {
+    const { processInfo } = await this.browser.send("SystemInfo.getProcessInfo");
+    const { id } = processInfo.find(({ type }) => type.includes("AudioService"));
+    process.kill(id, "SIGSTOP");
+    await sleep(milliseconds);
+    process.kill(id, "SIGCONT");
+  }
+
   async press(letter) {
     const capital = letter.toUpperCase();
     const key = { key: letter, code: `Key${capital}`, windowsVirtualKeyCode: capital.charCodeAt(0) };
@@ -141,7 +151,7 @@ export async function visit(prepare, steps) {
     const { targetId } = await browser.send("Target.createTarget", { url: "about:blank" });
     const { sessionId } = await browser.send("Target.attachToTarget", { targetId, flatten: true });
     const url = `http://127.0.0.1:${server.address().port}/`;
-    const page = new Page((method, params) => browser.send(method, params, sessionId), url);
+    const page = new Page(browser, sessionId, url);
     await page.send("Page.enable");
     await page.send("Page.addScriptToEvaluateOnNewDocument", { source: prepare });
     await page.load();
