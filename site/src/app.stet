@@ -11,9 +11,11 @@ import ./pot { Pot }
 import ./rhythms { Rhythm }
 import ./ribbons { Ribbons }
 import ./ringing
-import ./speaker
+import ./speaker { BrowserLoudspeakers, Loudspeakers }
 import ./station { Station }
 import ./synth
+
+with Loudspeakers = BrowserLoudspeakers {}
 
 // Neither the sound nor the picture is touched behind the other's back.
 claim never uses speaker.send except [player.feel]

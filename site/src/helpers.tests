@@ -3,6 +3,7 @@ import json
 import test_tabs { BrowserTab, css }
 import ./bowls { Bowl }
 import ./gold { Dab, Gold, Move }
+import ./speaker { Loudspeakers }
 
 pub const dusk = "Dusk bowl"
 
@@ -55,4 +56,12 @@ pub fn heaped_on_dusk(dabs: Int) -> Gold { heaped_on(:dusk, dabs) }
 // heard.
 pub fn keep_gold(tab: BrowserTab, gold: Gold, is_heard: Bool = true) {
   tab.store(:local, "work", "\{\"gold\":{json.encode(gold)}}", is_heard: is_heard)
+}
+
+// A page test has its own clock, so one that times a pulse can't go by the real loudspeakers.
+pub data FakeLoudspeakers { late_by: Duration = 0s }
+
+pub FakeLoudspeakers is Loudspeakers {
+  fn delay(self) -> Duration { @late_by }
+  fn time_lost(self) -> Duration { 0s }
 }

@@ -42,11 +42,11 @@ fn blur_of_rim(ring: Ring, heavy_side: F64) -> Text {
 }
 
 pub view Halo(bowl: Bowl) {
-  <div class="halo" style.opacity={brightness(player.chorus.ring(bowl)).round_to(2)}></div>
+  <div class="halo" style.opacity={brightness(player.heard.ring(bowl)).round_to(2)}></div>
 }
 
 pub view Motion(bowl: Bowl, heavy_side: F64) {
-  live ring = player.chorus.ring(bowl)
+  live ring = player.heard.ring(bowl)
 
   <div class="glow" style.opacity={brightness(@ring).round_to(2)}></div>
   <svg class="layer motion" viewBox={view_box} aria-hidden="true">

@@ -4,29 +4,40 @@ import ./bowls { Bowl }
 import ./gold { Move }
 import ./pulse
 import ./ringing { Chorus, Touch }
-import ./speaker
+import ./speaker { Loudspeakers }
+import ./trail { Trail }
 
 const full_force = 0.9
 const light_tap = 0.45
 const steady_rub = 0.75
 const both_alike = 0.5
 
+// The controls and captions go by `chorus`, which answers a touch at once. Every pulse is drawn
+// from `heard`, which is as far behind that as the loudspeakers are.
 pub var chorus = Chorus()
+pub var heard = Chorus()
 var last_moved = Clock.monotonic()
+var trail = Trail(@last_moved)
 
-// A hidden tab has no frames but still has sound, so the whole gap counts.
+// A hidden tab has no frames but still has sound, so the whole gap counts. If the sound has
+// stalled, the chorus waits for it.
 fn catch_up() {
-  now = Clock.monotonic()
+  now = max(Clock.monotonic() - Loudspeakers.time_lost(), @last_moved)
   @chorus.advance((now - @last_moved).float_seconds())
   @last_moved = now
 }
 
+fn listen() {
+  @heard = @trail.follow_to(@last_moved - Loudspeakers.delay())
+}
+
 task animate {
-  run while @chorus.is_sounding()
+  run while @chorus.is_sounding() or @heard.is_sounding() or @trail.has_more()
 
   loop {
     _ = await Window.next_frame()
     catch_up()
+    listen()
   }
 }
 
@@ -52,6 +63,8 @@ fn feel(bowl: Bowl, touch: Touch) {
   catch_up()
   @chorus.feel(bowl, touch)
   speaker.send(bowl, touch)
+  @trail.add(@last_moved, @chorus)
+  listen()
 }
 
 fn sound(bowl: Bowl, touch: Touch) {

@@ -57,7 +57,7 @@ view Ribbon(bowl: Bowl) {
   live rate = bench.gold.rate(bowl)
   live pulses = pulses_shown(@rate, bench.rhythm)
   live beats = bars * bench.rhythm.pulses_a_bar(bowl)
-  live ring = player.chorus.ring(bowl)
+  live ring = player.heard.ring(bowl)
 
   <g
     class={bowl.name}

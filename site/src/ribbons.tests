@@ -1,7 +1,8 @@
 import test_tabs { BrowserTab, css, open_tab, wait }
-import ./helpers { heaped_on, heaped_on_dusk, keep_gold }
+import ./helpers { FakeLoudspeakers, heaped_on, heaped_on_dusk, keep_gold }
+import ./speaker { Loudspeakers }
 
-with test_tabs
+with test_tabs, Loudspeakers = FakeLoudspeakers {}
 
 fn dusk_ribbon(tab: BrowserTab) -> Text { tab.attribute(css(".dusk .ribbon"), "d") else "" }
 

@@ -14,6 +14,49 @@ pub var is_unavailable = false
 // The synthesizer's time passes only while this is true.
 pub var is_playing = false
 
+// How far the sound is behind the page, as the browser reports it.
+pub port Loudspeakers {
+  // How long a sample takes to be heard once it has been made.
+  delay() -> Duration
+
+  // How long the synthesizer has stood still in all, as on a busy machine, while it was playing.
+  time_lost() -> Duration
+}
+
+pub data BrowserLoudspeakers {}
+
+pub BrowserLoudspeakers is Loudspeakers {
+  fn delay(self) -> Duration { reported_delay() }
+  fn time_lost(self) -> Duration { count_time_lost() }
+}
+
+// One part is in the browser and one beyond it, and not every browser reports both.
+fn reported_delay() -> Duration {
+  audio = @context else return 0s
+  inside = if audio.supports("baseLatency") { audio.base_latency } else { 0.0 }
+  beyond = if audio.supports("outputLatency") { audio.output_latency } else { 0.0 }
+  Duration.from_float_seconds(inside + beyond) else 0s
+}
+
+// How far the browser's clock is ahead of the synthesizer's. Its stamp is zero until there's sound.
+fn clock_gap() -> Duration? {
+  audio = try @context
+  if not @is_playing or not audio.supports("getOutputTimestamp") { return none }
+  stamp = try audio.get_output_timestamp().performance_time
+  if stamp == 0.0 { return none }
+  Duration.from_float_seconds(stamp / 1000.0 - audio.current_time)
+}
+
+var last_gap: Duration? = none
+var lost = 0s
+
+fn count_time_lost() -> Duration {
+  gap = clock_gap()
+  if gap is some(now) and @last_gap is some(before) { @lost += now - before }
+  @last_gap = gap
+  @lost
+}
+
 pub fn send(bowl: Bowl, touch: Touch) {
   // No touch is dropped, changed or put out of order, unless there's no sound at all.
   claim if not @is_unavailable { identical(@unheard, old @unheard + [(bowl, touch)]) }
@@ -54,7 +97,13 @@ task play {
 
   node.connect(audio.destination)
   @is_playing = audio.state == :running
-  audio.on_statechange(_ => @is_playing = audio.state == :running)
+  audio.on_statechange(_ => {
+    @is_playing = audio.state == :running
+
+    // Sound that's taken away rejoins the picture, so that time isn't lost.
+    @last_gap = none
+  })
+
   loop {
     await until not @unheard.is_empty()
     touches = replace(edit @unheard, [])
