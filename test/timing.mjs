@@ -20,7 +20,8 @@ async function strike(page) {
   await untilAudible(page);
   await hush(page);
   await watch(page, part("Dusk", ".glow"));
-  const [{ left }] = await Promise.all([record(page, 4), page.click(button("Strike Dusk"))]);
+  const { left } = await record(page, 4, () => page.click(button("Strike Dusk")));
+  assert.ok(left.firstSound() > left.start, "the recording missed the start of the strike");
   return { began: left.firstSound(), quietest: left.dips(220), glows: await dimmest(page) };
 }
 

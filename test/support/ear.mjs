@@ -27,15 +27,20 @@ export function device(sampleRate = 48_000) {
   return `(${tapLoudspeakers})(${sampleRate});`;
 }
 
-export async function record(page, seconds) {
+// `meanwhile` is called once the recorder has been started.
+export async function record(page, seconds, meanwhile = () => {}) {
   await until("the page's sound is on", () => page.run(() => window.tapped?.state === "running"));
-  const { sampleRate, start, channels } = await page.run(async (seconds) => {
+  await page.run(async (seconds) => {
     const { port } = await tapped.recorder;
     port.postMessage(Math.round(seconds * tapped.sampleRate));
-    const { data } = await new Promise((resolve) => (port.onmessage = resolve));
+    window.recording = new Promise((resolve) => (port.onmessage = resolve));
+  }, seconds);
+  await meanwhile();
+  const { sampleRate, start, channels } = await page.run(async () => {
+    const { data } = await recording;
     const encode = (samples) => btoa(Array.from(new Uint8Array(samples.buffer), (it) => String.fromCharCode(it)).join(""));
     return { sampleRate: tapped.sampleRate, start: data.start, channels: data.channels.map(encode) };
-  }, seconds);
+  });
   const [left, right] = channels.map((text) => {
     return new Channel(new Float32Array(Uint8Array.from(Buffer.from(text, "base64")).buffer), sampleRate, start);
   });
