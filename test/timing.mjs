@@ -75,9 +75,9 @@ async function sing(page) {
 test("a singing bowl's glow follows the delay as it grows, shrinks and stops being reported", () =>
   visit(device() + delayOf(0) + heapOnDusk(4), async (page) => {
     await sing(page);
-    for (const delay of [0.55, 0.3]) {
+    for (const delay of [0.55, null, 0.3]) {
       await page.run((it) => (window.delay = it), delay);
-      await assertStillInStep(page, delay);
+      await assertStillInStep(page, delay ?? 0);
     }
 
     await page.run(() => delete AudioContext.prototype.outputLatency && delete AudioContext.prototype.baseLatency);

@@ -33,8 +33,8 @@ pub BrowserLoudspeakers is Loudspeakers {
 // One part is in the browser and one beyond it, and not every browser reports both.
 fn reported_delay() -> Duration {
   audio = @context else return 0s
-  inside = if audio.supports("baseLatency") { audio.base_latency } else { 0.0 }
-  beyond = if audio.supports("outputLatency") { audio.output_latency } else { 0.0 }
+  inside = audio.base_latency catch _ { 0.0 }
+  beyond = audio.output_latency catch _ { 0.0 }
   Duration.from_float_seconds(inside + beyond) else 0s
 }
 
