@@ -27,19 +27,22 @@ export function device(sampleRate = 48_000) {
   return `(${tapLoudspeakers})(${sampleRate});`;
 }
 
-// `meanwhile` is called once the recorder has been started.
+// `meanwhile` is called once the recording has begun.
 export async function record(page, seconds, meanwhile = () => {}) {
   await until("the page's sound is on", () => page.run(() => window.tapped?.state === "running"));
-  await page.run(async (seconds) => {
+  const start = await page.run(async (seconds) => {
     const { port } = await tapped.recorder;
     port.postMessage(Math.round(seconds * tapped.sampleRate));
-    window.recording = new Promise((resolve) => (port.onmessage = resolve));
+    const answer = () => new Promise((resolve) => (port.onmessage = ({ data }) => resolve(data)));
+    const time = await answer();
+    window.recording = answer();
+    return time;
   }, seconds);
   await meanwhile();
-  const { sampleRate, start, channels } = await page.run(async () => {
-    const { data } = await recording;
+  const { sampleRate, channels } = await page.run(async () => {
+    const data = await recording;
     const encode = (samples) => btoa(Array.from(new Uint8Array(samples.buffer), (it) => String.fromCharCode(it)).join(""));
-    return { sampleRate: tapped.sampleRate, start: data.start, channels: data.channels.map(encode) };
+    return { sampleRate: tapped.sampleRate, channels: data.map(encode) };
   });
   const [left, right] = channels.map((text) => {
     return new Channel(new Float32Array(Uint8Array.from(Buffer.from(text, "base64")).buffer), sampleRate, start);

@@ -1,5 +1,5 @@
-// Runs on the audio thread. Asked for a number of frames, it answers with the next that many, and
-// the time of the first.
+// Runs on the audio thread. Asked for a number of frames, it answers with the time of the next one
+// as it begins, and then with that many.
 registerProcessor("recorder", class extends AudioWorkletProcessor {
   constructor() {
     super();
@@ -11,13 +11,13 @@ registerProcessor("recorder", class extends AudioWorkletProcessor {
 
   process([input]) {
     if (!this.channels) return true;
-    if (this.filled === 0) this.start = currentTime;
+    if (this.filled === 0) this.port.postMessage(currentTime);
     const room = this.channels[0].length - this.filled;
     // An input with nothing playing into it has no channels, which leaves silence.
     input.forEach((block, side) => this.channels[side].set(block.subarray(0, room), this.filled));
     this.filled += 128;
     if (room <= 128) {
-      this.port.postMessage({ start: this.start, channels: this.channels });
+      this.port.postMessage(this.channels);
       this.channels = null;
     }
     return true;
