@@ -1,5 +1,5 @@
 import ./pulse { Spot }
-import ./rhythms { Rhythm }
+import ./rhythms { Preset, Rhythm }
 
 // Takes suggestions until there are no more, and returns how many there were.
 fn follow(edit gold: Gold, bowl: Bowl, target: Rate) -> Int {
@@ -16,16 +16,42 @@ fn paint(bowl: Bowl, index: Int) -> Move {
   Move { tool: :brush, dab: Dab { bowl, spot: bowl.spots()[index % bowl.spots().size] } }
 }
 
-test "suggestions reach every rhythm, from mended bowls or bare ones" {
-  rhythm = each(Rhythm.all)
+test "suggestions reach each of the six, from mended bowls or bare ones" {
+  rhythm = each(Preset.all).rhythm()
   var gold = each(Gold.as_mended(), Gold())
   for bowl in Bowl.all { expect follow(edit gold, bowl, rhythm.target(bowl)) <= 15 }
   expect rhythm.is_kept_by(gold)
 }
 
+// A bowl's suggestions depend on the others only through the pot. None takes a third of what's
+// there, so this covers every rhythm, with the bowls tuned in any order.
+test "suggestions reach every target that can be set, from mended bowls or bare ones" {
+  set_time_limit(120s)
+  (bowl, start) = (each(Bowl.all), each(Gold.as_mended(), Gold()))
+  for target in 10..=180 {
+    var gold = copy start
+    expect 3 * follow(edit gold, bowl, 10 * target) < start.pot
+    expect (gold.rate(bowl) - 10 * target).abs() <= 3
+  }
+}
+
+test "suggestions reach a rhythm of one's own, whichever bowl takes the next" (
+  rhythm: Rhythm,
+  turns: List<Bowl>,
+) {
+  var gold = Gold.as_mended()
+  for bowl in turns {
+    if advise(gold, bowl, rhythm.target(bowl)) is :make(move) { expect gold.make(move) }
+  }
+
+  for bowl in Bowl.all { _ = follow(edit gold, bowl, rhythm.target(bowl)) }
+  expect rhythm.is_kept_by(gold)
+}
+
 test "there's gold enough to go through all six rhythms, in any order" (order: [u8; 6]) {
   var gold = Gold.as_mended()
-  for rhythm in Rhythm.all.sorted_by(it => order[Int(it)]) {
+  for preset in Preset.all.sorted_by(it => order[Int(it)]) {
+    rhythm = preset.rhythm()
     for bowl in Bowl.all { _ = follow(edit gold, bowl, rhythm.target(bowl)) }
     expect rhythm.is_kept_by(gold)
   }

@@ -8,7 +8,7 @@ import ./chooser { RhythmChooser }
 import ./help { Help }
 import ./player
 import ./pot { Pot }
-import ./rhythms { Rhythm }
+import ./rhythms { Preset, Rhythm }
 import ./ribbons { Ribbons }
 import ./ringing
 import ./speaker { BrowserLoudspeakers, Loudspeakers }
@@ -72,6 +72,11 @@ view Page() {
   </main>
 }
 
+fn in_words(rhythm: Rhythm) -> Text {
+  preset = rhythm.preset() else return rhythm.ratio_and_tempo()
+  "{preset.title}, {rhythm.ratio()}"
+}
+
 // The two lines share one place, so that the bowls don't move under the brush when it changes.
 view Lead() {
   <div class="lead" class.found={bench.is_in_rhythm}>
@@ -80,7 +85,7 @@ view Lead() {
     </p>
     <p role="status">
       if bench.is_in_rhythm {
-        "The bowls have fallen into rhythm: {bench.rhythm.title}, {bench.rhythm.ratio()}. You've found {bench.found.size} of {Rhythm.all.size}."
+        "The bowls have fallen into rhythm: {in_words(bench.rhythm)}. You've found {bench.found.size} of {Preset.all.size}."
       }
     </p>
   </div>

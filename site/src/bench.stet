@@ -5,13 +5,31 @@ import extra/undo
 import ./advice { Advice, advise }
 import ./bowls { Bowl }
 import ./gold { Gold, Move, Tool }
-import ./rhythms { Rhythm }
+import ./rhythms { Preset, Rhythm }
 
-data Work { gold: Gold, rhythm: Rhythm = :lilt, found: List<Rhythm> = [] }
-Work is Json
+data Work { gold: Gold, rhythm: Rhythm, found: List<Preset> = [] }
+
+Work is Json {
+  is_saved = true
+  version = 2
+  fn upgrade(take old: WorkV1) -> Work {
+    Work { gold: old.gold, rhythm: old.rhythm.rhythm(), found: old.found }
+  }
+}
+
+// Work as it was saved when the six were the only rhythms.
+data WorkV1 { gold: Gold, rhythm: Preset = :lilt, found: List<Preset> = [] }
+WorkV1 is Json
 
 fn Work.note_any_find(edit self) {
-  if @rhythm.is_kept_by(@gold) and not @found.has(@rhythm) { @found.push(@rhythm) }
+  claim identical(@gold, old @gold) and @rhythm == old @rhythm
+  claim every preset: Preset {
+    @found.has(preset)
+      == ((old @found).has(preset) or (@rhythm.seal() == preset and @rhythm.is_kept_by(@gold)))
+  }
+
+  seal = @rhythm.seal() else return
+  if @rhythm.is_kept_by(@gold) and not @found.has(seal) { @found.push(seal) }
 }
 
 // Makes a move that was suggested, unless the gold or the rhythm has changed so that it no longer
@@ -34,8 +52,11 @@ fn Work.follow(edit self, move: Move) {
   }
 }
 
-live saved =
-  storage.slot("work", Work { gold: Gold.as_mended() }, on.outside_change: hear_other_tab())
+live saved = storage.slot(
+  "work",
+  Work { gold: Gold.as_mended(), rhythm: Preset.lilt.rhythm() },
+  on.outside_change: hear_other_tab(),
+)
 
 // This outlasts the next save, which moves the unreadable text to "work.unread".
 pub var has_unread_notice = false

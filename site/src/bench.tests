@@ -91,8 +91,8 @@ test "Undo brings back all of this tab's work, unless another tab has changed th
   for step in steps { tab.click(step) }
   ours = saved_work(tab)
   theirs = each(
-    Work { ..ours, rhythm: :rain },
-    Work { ..ours, found: [Rhythm.steps] },
+    Work { ..ours, rhythm: Preset.rain.rhythm() },
+    Work { ..ours, found: [Preset.steps] },
     Work { ..ours, gold: heaped_on_dusk(7) },
   )
 
@@ -140,6 +140,20 @@ test "a rhythm is found when Undo brings back gold that keeps it" {
   expect tab.is_visible("Unison, 1 : 1 : 1, found")
 }
 
+test "work that was saved when there were only six rhythms opens as it was" {
+  tab = open_with_saved(
+    `{"gold":{"pot":107,"dabs":[{"bowl":"tide","spot":{"bearing":342,"reach":86}}]},"rhythm":"rain","found":["steps"]}`
+  )
+
+  for _ in 0..2 {
+    expect rates(tab) == ["0.0", "12.0", "0.0"] and pot(tab) == 107 and not says_work_is_unread(tab)
+    expect tab.attribute("Rain, 4 : 5 : 6", "aria-pressed") == "true"
+    expect tab.texts(css("button.found small")) == ["Steps"]
+    for step in ["Start over", "Undo"] { tab.click(step) }
+    tab.reload()
+  }
+}
+
 test "saved gold that doesn't add up is set aside" {
   tab = open_tab("/")
   tab.store(:local, "work", `{"gold":{"pot":500,"dabs":[]}}`)
@@ -167,6 +181,10 @@ test "the page says that saved work couldn't be read, until there's new work" {
   expect tab.stored(:local, "work.unread") == "\{broken"
 }
 
+fn with_own_rhythm(rhythm: Str) -> Text {
+  "\{\"stet_version\":2,\"gold\":{json.encode(Gold())},\"rhythm\":{rhythm}}"
+}
+
 test "any work that can't be read gets a notice, and no other does" {
   mended = json.encode(Gold.as_mended())
   (text, is_readable) = each<(Text, Bool)>(
@@ -177,6 +195,9 @@ test "any work that can't be read gets a notice, and no other does" {
     ("\{\"gold\":{mended},\"rhythm\":\"waltz\"}", false),
     ("\{\"gold\":{mended},\"rhythm\":\"rain\"}", true),
     (`{"gold":{"pot":108,"dabs":[]}}`, true),
+    (with_own_rhythm(`{"dusk":1,"tide":2,"frost":9,"tempo":20}`), true),
+    (with_own_rhythm(`{"dusk":1,"tide":2,"frost":9,"tempo":21}`), false),
+    (with_own_rhythm(`{"dusk":0,"tide":2,"frost":9,"tempo":20}`), false),
   )
 
   tab = open_tab("/")

@@ -1,20 +1,21 @@
 // The choice of rhythm to aim for. Those that have been found get a seal of gold.
 import ./bench
-import ./rhythms { Rhythm }
+import ./rhythms { Preset }
 
 pub view RhythmChooser() {
   <section class="chooser" aria-label="Rhythm">
     <div class="rhythms">
-      for rhythm in Rhythm.all {
-        is_found = bench.found.has(rhythm)
+      for preset in Preset.all {
+        rhythm = preset.rhythm()
+        is_found = bench.found.has(preset)
         <button
           class.found={is_found}
-          aria-label="{rhythm.title}, {rhythm.ratio()}{if is_found { ", found" } else { "" }}"
+          aria-label="{preset.title}, {rhythm.ratio()}{if is_found { ", found" } else { "" }}"
           aria-pressed={rhythm == bench.rhythm}
           on.click={bench.choose(rhythm)}
         >
           <span class="ratio">{rhythm.ratio()}</span>
-          <small>{rhythm.title}</small>
+          <small>{preset.title}</small>
         </button>
       }
     </div>

@@ -17,9 +17,7 @@ const widest_swell = 14.0
 const most_swells = 75.0
 
 // How many pulses a bowl has in the time that the picture shows.
-fn pulses_shown(rate: Rate, rhythm: Rhythm) -> F64 {
-  F64(rate * bars) / F64(10 * rhythm.bars_a_minute)
-}
+fn pulses_shown(rate: Rate, rhythm: Rhythm) -> F64 { F64(rate * bars) / F64(10 * rhythm.tempo) }
 
 fn outline(pulses: F64) -> Text {
   upper = List.filled_by(601, x => {
@@ -84,5 +82,5 @@ view Ribbon(bowl: Bowl) {
   </g>
 }
 
-expect pulses_shown(480, :lilt) == 6.0
+expect pulses_shown(480, rhythms.Preset.lilt.rhythm()) == 6.0
 expect playhead(7.5, 6.0) == 150.0 and playhead(4.5, 4.5).is_near(66.7, 0.1)

@@ -4,7 +4,7 @@ import test_tabs { BrowserTab, css, open_tab }
 import ./advice { advise }
 import ./gold { Dab, Gold, Tool }
 import ./helpers { captions, heaped_on_dusk, keep_gold, point, pot, press, rates }
-import ./rhythms { Rhythm }
+import ./rhythms { Preset }
 
 with test_tabs
 
@@ -131,13 +131,13 @@ fn notices(tab: BrowserTab) -> List<Text> {
   tab.texts(css(".toast")).map(text => text.replace("×", "").trim())
 }
 
-fn keep_work(tab: BrowserTab, gold: Gold, rhythm: Rhythm, is_heard: Bool = true) {
-  work = "\{\"gold\":{json.encode(gold)},\"rhythm\":{json.encode(rhythm)}}"
+fn keep_work(tab: BrowserTab, gold: Gold, preset: Preset, is_heard: Bool = true) {
+  work = "\{\"gold\":{json.encode(gold)},\"rhythm\":{json.encode(preset)}}"
   tab.store(:local, "work", work, is_heard: is_heard)
 }
 
-fn suggested(gold: Gold, bowl: Bowl, rhythm: Rhythm) -> Move? {
-  if advise(gold, bowl, rhythm.target(bowl)) is :make(move) { move } else { none }
+fn suggested(gold: Gold, bowl: Bowl, preset: Preset) -> Move? {
+  if advise(gold, bowl, preset.rhythm().target(bowl)) is :make(move) { move } else { none }
 }
 
 // The starting gold, once a bowl's first suggestion for Lilt has been taken.
@@ -210,14 +210,14 @@ test "whatever another tab has done, a suggestion moves gold only if it's still 
   var dice = random.new(1), outcomes = Set<(Tool, Bool)>()
   for round in 0..24 {
     bowl = Bowl.all[dice.below(3)]
-    var gold = Gold(), rhythm = Rhythm.all[dice.below(6)]
+    var gold = Gold(), preset = Preset.all[dice.below(6)]
     paint_at_random(edit gold, dice.below(30), edit dice)
     for _ in 0..dice.below(12) {
       gold.make(Move { tool: :brush, dab: Dab { bowl, spot: bowl.spots()[0] } })
     }
 
-    offered = suggested(gold, bowl, rhythm) else continue
-    keep_work(tab, gold, rhythm)
+    offered = suggested(gold, bowl, preset) else continue
+    keep_work(tab, gold, preset)
     tab.press(if offered.tool == :brush { "b" } else { "x" })
     match Meddling.all[round % 6] {
       :takes_it => gold.make(offered)
@@ -225,17 +225,17 @@ test "whatever another tab has done, a suggestion moves gold only if it's still 
       :empties_the_pot => paint_at_random(edit gold, 108, edit dice)
       :scrapes_bare => gold.scrape_bare(Bowl.all[dice.below(3)])
       :starts_over => gold = Gold.as_mended()
-      :chooses => rhythm = Rhythm.all[dice.below(6)]
+      :chooses => preset = Preset.all[dice.below(6)]
     }
 
-    keep_work(tab, gold, rhythm, is_heard: false)
+    keep_work(tab, gold, preset, is_heard: false)
     take_suggestion(tab, bowl, offered, way)
     if pot(tab) != gold.pot {
-      target = F64(rhythm.target(bowl)) / 10.0
+      target = F64(preset.rhythm().target(bowl)) / 10.0
       expect (shown_rate(tab, bowl) - target).abs() < (F64(gold.rate(bowl)) / 10.0 - target).abs()
     }
 
-    holds = suggested(gold, bowl, rhythm) == offered
+    holds = suggested(gold, bowl, preset) == offered
     if holds { gold.make(offered) }
     expect rates(tab) == Bowl.all.map(it => per_minute(gold.rate(it))) and pot(tab) == gold.pot
     expect notices(tab) == if holds { [] } else { [notice] }
