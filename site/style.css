@@ -22,6 +22,9 @@ main { display: grid; grid-template-columns: minmax(0, 1fr); gap: 0.5rem; align-
 main > header { z-index: 1; display: flex; gap: 0.6rem 1.5rem; align-items: center; justify-content: space-between; }
 main > header .row { flex: none; }
 
+dialog > header { display: flex; gap: 1rem; align-items: center; justify-content: space-between; }
+dialog > header h2 { font-size: 1.5rem; color: var(--gold); }
+
 .lead { display: grid; color: var(--muted-foreground); }
 .lead p { grid-area: 1 / 1; margin: 0; }
 .lead.found { color: var(--gold); }
@@ -32,14 +35,14 @@ main > header .row { flex: none; }
 .unread button { flex: none; }
 
 .stations { display: grid; grid-template-columns: repeat(3, 1fr); gap: 1rem; }
-.workbench { display: grid; grid-template-columns: 17rem 1fr auto; gap: 1.25rem 2rem; align-items: center; margin-top: 0.6rem; padding-top: 1.1rem; border-top: 1px solid var(--line); }
+.workbench { display: grid; grid-template-columns: 20rem 1fr auto; gap: 1.25rem 2rem; align-items: center; margin-top: 0.6rem; padding-top: 1.1rem; border-top: 1px solid var(--line); }
 
 /* Notices go over the title, since the tools that they ask for are at the bottom. */
 .toasts { --toasts-inset: 1rem auto auto 1rem; }
 
 @media (max-width: 1050px) {
   main > header { flex-wrap: wrap; }
-  .workbench { grid-template-columns: 17rem auto; justify-content: space-between; }
+  .workbench { grid-template-columns: 20rem auto; justify-content: space-between; }
   .workbench .ribbons { grid-column: 1 / -1; order: -1; }
 }
 

@@ -5,6 +5,7 @@ import widgets/toasts
 import ./bench
 import ./bowls { Bowl }
 import ./chooser { RhythmChooser }
+import ./composer { Composer }
 import ./help { Help }
 import ./player
 import ./pot { Pot }
@@ -24,6 +25,7 @@ claim never uses ringing.Chorus.feel except [player.feel, synth.Synth.feel]
 view Page() {
   var keys = shortcuts.Listener()
   var shows_help = false
+  var shows_composer = false
 
   <main
     class="dark"
@@ -66,8 +68,9 @@ view Page() {
     <div class="stations">
       for bowl in Bowl.all { <Station bowl={bowl}/> }
     </div>
-    <div class="workbench"><RhythmChooser/><Ribbons/><Pot/></div>
+    <div class="workbench"><RhythmChooser on.compose={@shows_composer = true}/><Ribbons/><Pot/></div>
     if @shows_help { <Help on.close={@shows_help = false}/> }
+    if @shows_composer { <Composer on.close={@shows_composer = false}/> }
     <toasts.ToastList/>
   </main>
 }

@@ -1,5 +1,6 @@
 .chooser { display: grid; gap: 0.6rem; }
-.rhythms { display: grid; grid-template-columns: repeat(3, 1fr); gap: 0.35rem; }
+.rhythms { display: grid; grid-template-columns: repeat(4, 1fr); gap: 0.35rem; }
+.compose { grid-area: 1 / 4 / span 2; gap: 0.2rem; place-content: center; justify-items: center; }
 
 button { position: relative; display: grid; gap: 0; height: auto; padding: 0.35rem 0.5rem; border: 1px solid var(--line); background: none; }
 button:hover { background: #ffffff0d; }

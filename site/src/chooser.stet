@@ -1,8 +1,9 @@
 // The choice of rhythm to aim for. Those that have been found get a seal of gold.
+import icons { Icon }
 import ./bench
 import ./rhythms { Preset }
 
-pub view RhythmChooser() {
+pub view RhythmChooser(on.compose) {
   <section class="chooser" aria-label="Rhythm">
     <div class="rhythms">
       for preset in Preset.all {
@@ -18,6 +19,7 @@ pub view RhythmChooser() {
           <small>{preset.title}</small>
         </button>
       }
+      <ComposeButton on.click={on.compose()}/>
     </div>
     <label>
       <input
@@ -29,4 +31,19 @@ pub view RhythmChooser() {
       "Suggest dabs"
     </label>
   </section>
+}
+
+// It shows the chosen rhythm when that isn't one of the six.
+view ComposeButton(...button) {
+  live is_chosen = bench.rhythm.preset() is none
+
+  <button class="compose" aria-haspopup="dialog" aria-pressed={@is_chosen} ...>
+    if @is_chosen {
+      <span class="ratio">{bench.rhythm.ratio()}</span>
+      <small>" at {bench.rhythm.tempo} "</small>
+    } else {
+      <Icon name={icons.pencil}/>
+    }
+    <small>"Compose"</small>
+  </button>
 }

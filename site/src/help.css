@@ -1,6 +1,4 @@
 .help { width: min(38rem, 100% - 1.5rem); max-width: none; }
-header { display: flex; align-items: center; justify-content: space-between; }
-h2 { font-size: 1.5rem; color: var(--gold); }
 strong { color: var(--gold); }
 small { color: var(--muted-foreground); }
 .help :global(dl.shortcuts) { display: grid; grid-template-columns: 1fr 1fr; gap: 0 2rem; font-size: 0.85rem; }

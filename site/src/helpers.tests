@@ -1,6 +1,6 @@
 // Steps and questions that the page tests share.
 import json
-import test_tabs { BrowserTab, css }
+import test_tabs { BrowserTab, css, role }
 import ./bowls { Bowl }
 import ./gold { Dab, Gold, Move }
 import ./speaker { Loudspeakers }
@@ -22,6 +22,33 @@ pub fn press(tab: BrowserTab, place: (F64, F64)) {
 }
 
 pub fn rates(tab: BrowserTab) -> List<Text> { tab.texts(css(".rate strong")) }
+
+pub fn targets(tab: BrowserTab) -> List<Text> {
+  tab.texts(css(".rate")).map(text => Text(text.cut_last(' ').1 else ""))
+}
+
+pub fn compose(tab: BrowserTab, on_dusk: Str, on_tide: Str, on_frost: Str, tempo: Str) {
+  tab.click(css(".compose"))
+  tab.type(role(:field, "Dusk"), on_dusk)
+  tab.type(role(:field, "Tide"), on_tide)
+  tab.type(role(:field, "Frost"), on_frost)
+  tab.type("Bars a minute", tempo)
+  tab.click("Set rhythm")
+}
+
+// Returns how many moves each bowl took.
+pub fn follow_suggestions(tab: BrowserTab) -> List<Int> {
+  var moves = List.filled(3, 0)
+  for bowl in Bowl.all {
+    button = css(".{bowl.name} .advice button")
+    while tab.count(button) > 0 {
+      tab.click(button)
+      moves[Int(bowl)] += 1
+    }
+  }
+
+  moves
+}
 
 pub fn captions(tab: BrowserTab) -> List<Text> {
   tab.texts(css(".caption")).filter(text => not text.is_empty())

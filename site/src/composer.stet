@@ -1,0 +1,64 @@
+// The dialog in which to set a rhythm of one's own.
+import widgets/dialog
+import ./bench
+import ./bowls { Bowl }
+import ./composing { Flaw, Settings }
+
+pub view Composer(on.close) {
+  <dialog.Dialog class="composer" aria-label="Your own rhythm" on.close={on.close()}>
+    <header>
+      <h2>"Your own rhythm"</h2>
+      <button class="small" on.click={on.close()}>"Close"</button>
+    </header>
+    <SettingsForm on.set={on.close()}/>
+  </dialog.Dialog>
+}
+
+fn targets_in_words(settings: Settings) -> Text {
+  rhythm = settings.rhythm() catch _ { return "A bowl's target is its pulses times the bars." }
+  targets = Bowl.all.map(bowl => rhythm.target(bowl) / 10)
+  "The targets are {targets[0]}, {targets[1]} and {targets[2]} pulses a minute."
+}
+
+view SettingsForm(on.set) {
+  var settings = Settings.of(bench.rhythm)
+  var flaw: Flaw? = none
+
+  fn set() {
+    rhythm = @settings.rhythm() catch found {
+      @flaw = found
+      return
+    }
+
+    bench.choose(rhythm)
+    on.set()
+  }
+
+  <form on.submit={set()} on.input={@flaw = none}>
+    <div class="settings">
+      <fieldset>
+        <legend>"Pulses in a bar, 1 to 9"</legend>
+        <div class="counts">
+          <Number class="dusk" label="Dusk" text={edit @settings.dusk}/>
+          <Number class="tide" label="Tide" text={edit @settings.tide}/>
+          <Number class="frost" label="Frost" text={edit @settings.frost}/>
+        </div>
+      </fieldset>
+      <fieldset>
+        <legend>"Tempo, 10 to 60"</legend>
+        <Number label="Bars a minute" text={edit @settings.tempo}/>
+      </fieldset>
+    </div>
+    if @flaw is some(flaw) {
+      <p class="danger" role="alert">{flaw.in_words()}</p>
+    } else {
+      <p class="muted targets">{targets_in_words(@settings)}</p>
+    }
+    <button class="primary">"Set rhythm"</button>
+  </form>
+}
+
+// The field holds text, so that whatever is typed can be refused with its reason.
+view Number(label: Str, edit text: Text, ...label) {
+  <label ...>{label}<input inputmode="numeric" autocomplete="off" value={edit @text}/></label>
+}
