@@ -84,17 +84,19 @@ fn hear_other_tab() {
 }
 
 pub var tool = Tool.brush
-pub var wants_advice = true
+
+live saved_advice = storage.slot("wants_advice", true)
 
 pub live gold = @saved.value.gold
 pub live rhythm = @saved.value.rhythm
 pub live found = @saved.value.found
+pub live wants_advice = @saved_advice.value
 pub live is_in_rhythm = @rhythm.is_kept_by(@gold)
 pub live can_undo = @history.can_undo()
 
 pub fn dismiss_unread_notice() { @has_unread_notice = false }
 pub fn pick_up(tool: Tool) { @tool = tool }
-pub fn want_advice(is_wanted: Bool) { @wants_advice = is_wanted }
+pub fn want_advice(is_wanted: Bool) { @saved_advice.set(is_wanted) }
 pub fn advice_for(bowl: Bowl) -> Advice { advise(@gold, bowl, @rhythm.target(bowl)) }
 
 pub fn choose(rhythm: Rhythm) {

@@ -125,6 +125,16 @@ test "suggestions can be turned off, to tune by ear" {
   expect tab.texts(css(".advice")) == ["Too fast", "Too slow", "Too slow"]
 }
 
+test "suggestions stay as they were left, after a reload" {
+  tab = open_tab("/")
+  for is_on in [false, true] {
+    tab.click("Suggest dabs")
+    tab.reload()
+    expect tab.is_checked("Suggest dabs") == is_on
+    expect tab.count(css(".advice button")) == if is_on { 3 } else { 0 }
+  }
+}
+
 const notice = "Another tab changed the work, so that suggestion no longer holds."
 
 fn notices(tab: BrowserTab) -> List<Text> {
