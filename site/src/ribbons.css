@@ -3,6 +3,7 @@ svg { display: block; width: 100%; will-change: transform; }
 figcaption { margin-top: 0.3rem; text-align: center; font-size: 0.8rem; color: var(--muted-foreground); }
 
 text { font: 14px var(--font-heading); text-anchor: end; fill: var(--tint); }
+.remark { text-anchor: middle; fill: white; stroke: #0e0c0b; stroke-width: 7px; stroke-linejoin: round; paint-order: stroke; }
 .bar-line { stroke: #ffffff30; }
 .ribbon { fill: var(--tint); fill-opacity: 0.3; transition: fill 600ms, fill-opacity 600ms; }
 .gilded .ribbon { fill: var(--gold); fill-opacity: 0.8; }

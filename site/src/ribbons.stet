@@ -13,15 +13,19 @@ const length = 600.0
 const row_height = 38.0
 const widest_swell = 14.0
 
-// With more than this, the swells run together.
+// With more than this, the swells run together, so the ribbon is drawn as a comb.
 const most_swells = 75.0
+
+fn comb(x: Int) -> F64 {
+  if x % 6 < 3 { 1.0 } else { 0.0 }
+}
 
 // How many pulses a bowl has in the time that the picture shows.
 fn pulses_shown(rate: Rate, rhythm: Rhythm) -> F64 { F64(rate * bars) / F64(10 * rhythm.tempo) }
 
 fn outline(pulses: F64) -> Text {
   upper = List.filled_by(601, x => {
-    swell = if pulses > most_swells { 1.0 } else { (pi * pulses * F64(x) / length).cos().abs() }
+    swell = if pulses > most_swells { comb(x) } else { (pi * pulses * F64(x) / length).cos().abs() }
     Point { x: F64(x), y: -widest_swell * swell }
   })
 
@@ -66,6 +70,11 @@ view Ribbon(bowl: Bowl) {
     <path class="ribbon" d={outline(@pulses)}/>
     for beat in 0..=@beats {
       <circle class="beat" cx={length * F64(beat) / F64(@beats)} r="3.2"/>
+    }
+    if @rate == 0 or @pulses > most_swells {
+      <text class="remark" x={length / 2.0} y="4">
+        if @rate == 0 { "no pulse" } else { "too fast to draw" }
+      </text>
     }
     if @ring.is_pulsing() and @rate > 0 {
       height = 2.0 + 2.0 * widest_swell * @ring.swell()

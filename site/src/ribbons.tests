@@ -51,3 +51,20 @@ test "each ribbon shows its own bowl's pulse, against that bowl's target" {
     expect outline.contains("L {dip} 0 ") == (other == bowl)
   }
 }
+
+test "a very fast pulse doesn't look like none" {
+  tab = open_tab("/")
+  keep_gold(tab, heaped_on_dusk(108))
+  outlines = Bowl.all.map(bowl => tab.attribute(css(".{bowl.name} .ribbon"), "d"))
+  expect outlines[0] != outlines[1] and outlines[1] == outlines[2]
+  expect tab.texts(css(".remark")) == ["too fast to draw", "no pulse", "no pulse"]
+}
+
+// Fifty dabs at the rim make 600 pulses a minute, which is 25 in a bar of Lilt.
+test "a ribbon shows up to 25 swells in a bar" {
+  tab = open_tab("/")
+  keep_gold(tab, heaped_on_dusk(50))
+  expect tab.count(css(".dusk .remark")) == 0 and dusk_ribbon(tab).contains("L 4 0 ")
+  keep_gold(tab, heaped_on_dusk(51))
+  expect tab.texts(css(".dusk .remark")) == ["too fast to draw"]
+}
