@@ -49,6 +49,13 @@ pub fn Gold.as_mended() -> Gold {
 // How many dabs are heaped on one spot.
 pub fn Gold.heap(self, dab: Dab) -> Int { @dabs.count(it => it == dab) }
 
+// Whether each spot has the same heap in both, whatever order the dabs were painted in.
+pub fn Gold.lies_as(self, other: Gold) -> Bool {
+  claim result == every dab: Dab { @heap(dab) == other.heap(dab) }
+
+  (@dabs + other.dabs).all(dab => @heap(dab) == other.heap(dab))
+}
+
 // The spot of each dab that's on a bowl.
 pub fn Gold.on(self, bowl: Bowl) -> List<Spot> {
   @dabs.filter(dab => dab.bowl == bowl).map(dab => dab.spot)
