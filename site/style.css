@@ -20,7 +20,7 @@ h1 { font-size: 1.9rem; color: var(--gold); }
 
 main { display: grid; grid-template-columns: minmax(0, 1fr); gap: 0.5rem; align-content: space-evenly; max-width: 92rem; min-height: 100dvh; margin: 0 auto; padding: 0.75rem 1.5rem; background: none; }
 main > header { z-index: 1; display: flex; gap: 0.6rem 1.5rem; align-items: center; justify-content: space-between; }
-main > header .row { flex: none; }
+main > header .row { flex: none; max-width: 100%; }
 
 dialog > header { display: flex; gap: 1rem; align-items: center; justify-content: space-between; }
 dialog > header h2 { font-size: 1.5rem; color: var(--gold); }

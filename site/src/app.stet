@@ -4,6 +4,7 @@ import widgets/shortcuts
 import widgets/toasts
 import ./bench
 import ./bowls { Bowl }
+import ./cabinet { Cabinet }
 import ./chooser { RhythmChooser }
 import ./composer { Composer }
 import ./help { Help }
@@ -26,6 +27,7 @@ view Page() {
   var keys = shortcuts.Listener()
   var shows_help = false
   var shows_composer = false
+  var shows_shelf = false
 
   <main
     class="dark"
@@ -51,6 +53,7 @@ view Page() {
           <Icon name={icons.hand}/>
           "Hush"
         </button>
+        <button on.click={@shows_shelf = true}><Icon name={icons.library}/>"Shelf"</button>
         <button class="ghost" on.click={@shows_help = true}>"How it works"</button>
       </div>
     </header>
@@ -68,9 +71,12 @@ view Page() {
     <div class="stations">
       for bowl in Bowl.all { <Station bowl={bowl}/> }
     </div>
-    <div class="workbench"><RhythmChooser on.compose={@shows_composer = true}/><Ribbons/><Pot/></div>
+    <div class="workbench">
+      <RhythmChooser on.compose={@shows_composer = true}/><Ribbons/><Pot/>
+    </div>
     if @shows_help { <Help on.close={@shows_help = false}/> }
     if @shows_composer { <Composer on.close={@shows_composer = false}/> }
+    if @shows_shelf { <Cabinet on.close={@shows_shelf = false}/> }
     <toasts.ToastList/>
   </main>
 }

@@ -6,6 +6,7 @@ import ./advice { Advice, advise }
 import ./bowls { Bowl }
 import ./gold { Gold, Move, Tool }
 import ./rhythms { Preset, Rhythm }
+import ./tunings { Tuning }
 
 data Work { gold: Gold, rhythm: Rhythm, found: List<Preset> = [] }
 
@@ -89,6 +90,7 @@ live saved_advice = storage.slot("wants_advice", true)
 
 pub live gold = @saved.value.gold
 pub live rhythm = @saved.value.rhythm
+pub live tuning = Tuning { gold: @gold, rhythm: @rhythm }
 pub live found = @saved.value.found
 pub live wants_advice = @saved_advice.value
 pub live is_in_rhythm = @rhythm.is_kept_by(@gold)

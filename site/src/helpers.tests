@@ -1,9 +1,12 @@
 // Steps and questions that the page tests share.
 import json
-import test_tabs { BrowserTab, css, role }
+import test_tabs { BrowserTab, css, open_tab, role }
+import ./advice { advise }
 import ./bowls { Bowl }
 import ./gold { Dab, Gold, Move }
+import ./rhythms { Rhythm }
 import ./speaker { Loudspeakers }
+import ./tunings { Kept, Name, Tuning }
 
 pub const dusk = "Dusk bowl"
 
@@ -83,6 +86,49 @@ pub fn heaped_on_dusk(dabs: Int) -> Gold { heaped_on(:dusk, dabs) }
 // heard.
 pub fn keep_gold(tab: BrowserTab, gold: Gold, is_heard: Bool = true) {
   tab.store(:local, "work", "\{\"gold\":{json.encode(gold)}}", is_heard: is_heard)
+}
+
+// Where the suggestions lead from the starting bowls, for 3 : 5 : 7 at 12.
+pub fn seven() -> Tuning {
+  var gold = Gold.as_mended()
+  rhythm = Rhythm { dusk: 3, tide: 5, frost: 7, tempo: 12 }
+  for bowl in Bowl.all {
+    while advise(gold, bowl, rhythm.target(bowl)) is :make(move) { gold.make(move) }
+  }
+
+  Tuning { gold, rhythm }
+}
+
+pub fn open_with_seven() -> BrowserTab {
+  tab = open_tab("/")
+  keep_gold(tab, seven().gold)
+  compose(tab, "3", "5", "7", "12")
+  tab
+}
+
+pub fn keep_as(tab: BrowserTab, name: Str) {
+  tab.click("Shelf")
+  tab.type("Name", name)
+  for step in ["Keep", "Close"] { tab.click(step) }
+}
+
+// Keeps a tuning, as another tab would.
+pub fn shelve(
+  tab: BrowserTab,
+  name: Str,
+  number: Size,
+  tuning: Tuning = seven(),
+  is_heard: Bool = true,
+) {
+  kept = Kept { name: Name.of(name) else panic("that isn't a name"), tuning, number }
+  tab.store(:local, "shelf/{number}", json.encode(kept), is_heard: is_heard)
+}
+
+pub fn names(tab: BrowserTab) -> List<Text> {
+  tab.click("Shelf")
+  shown = tab.texts(css(".tuning h3"))
+  tab.click("Close")
+  shown
 }
 
 // A page test has its own clock, so one that times a pulse can't go by the real loudspeakers.

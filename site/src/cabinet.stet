@@ -1,0 +1,37 @@
+// The sheet that shows the shelf.
+import widgets/dialog
+import ./bench
+import ./cards { Card, Figures, KeepForm }
+import ./shelf { Shelved }
+import ./tunings { shelf_size }
+
+pub view Cabinet(on.close) {
+  // A tab that was frozen may have missed another's saves.
+  task look { shelf.look_again() }
+
+  <dialog.Sheet side={:right} class="cabinet" aria-label="Shelf" on.close={on.close()}>
+    <header>
+      <h2>"Shelf"</h2>
+      <button class="small" on.click={on.close()}>"Close"</button>
+    </header>
+    <section class="present" aria-label="On the bowls now">
+      <small>"On the bowls now"</small>
+      <Figures tuning={bench.tuning}/>
+      <KeepForm tuning={bench.tuning}/>
+    </section>
+    <p class="tally" role="status">
+      if shelf.all.is_empty() {
+        "Nothing is kept yet. Give this tuning a name, and it will wait for you here."
+      } else {
+        "{shelf.all.size} of {shelf_size} kept"
+      }
+    </p>
+    <ul tabindex="-1">
+      for shelved in shelf.all { <Row shelved={shelved}/> }
+    </ul>
+  </dialog.Sheet>
+}
+
+view Row(shelved: Shelved) {
+  <li><Card name={shelved.kept.name} tuning={shelved.kept.tuning}></Card></li>
+}
