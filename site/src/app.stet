@@ -53,7 +53,9 @@ view Page() {
           <Icon name={icons.hand}/>
           "Hush"
         </button>
-        <button on.click={@shows_shelf = true}><Icon name={icons.library}/>"Shelf"</button>
+        <button class="open-shelf" on.click={@shows_shelf = true}>
+          <Icon name={icons.library}/>"Shelf"
+        </button>
         <button class="ghost" on.click={@shows_help = true}>"How it works"</button>
       </div>
     </header>

@@ -4,7 +4,7 @@ import storage
 import extra/undo
 import ./advice { Advice, advise }
 import ./bowls { Bowl }
-import ./gold { Gold, Move, Tool }
+import ./gold { Dab, Gold, Move, Tool }
 import ./rhythms { Preset, Rhythm }
 import ./tunings { Tuning }
 
@@ -53,6 +53,26 @@ fn Work.follow(edit self, move: Move) {
   }
 }
 
+// Gold that already lies as the tuning's does is left alone, so that it isn't taken for a change.
+fn Work.bring_back(edit self, tuning: Tuning) {
+  claim @rhythm == tuning.rhythm and every dab: Dab { @gold.heap(dab) == tuning.gold.heap(dab) }
+
+  if not @gold.lies_as(tuning.gold) { @gold = tuning.gold }
+  @rhythm = tuning.rhythm
+}
+
+// What Undo goes back to. Only Bring back changes the rhythm in a step, and `brought` is its
+// rhythm.
+data Step { before: Tuning, brought: Rhythm? = none }
+
+fn Work.take_back(edit self, step: Step) {
+  claim @gold == step.before.gold
+  claim @rhythm == if step.brought == old @rhythm { step.before.rhythm } else { old @rhythm }
+
+  @gold = step.before.gold
+  if step.brought == @rhythm { @rhythm = step.before.rhythm }
+}
+
 live saved = storage.slot(
   "work",
   Work { gold: Gold.as_mended(), rhythm: Preset.lilt.rhythm() },
@@ -68,7 +88,7 @@ task notice_unread_work {
   @has_unread_notice = true
 }
 
-var history = undo.History<Gold>.new()
+var history = undo.History<Step>.new()
 
 // The bowls that have a stroke under way. All that's done until the last one ends is a single step,
 // which is recorded at its first change. If another tab then empties the history, it isn't recorded
@@ -118,9 +138,9 @@ fn look_for_news() {
   if @saved.is_unreadable and not was_unreadable { @has_unread_notice = true }
 }
 
-fn latest_gold() -> Gold {
+fn latest_tuning() -> Tuning {
   look_for_news()
-  @gold
+  @tuning
 }
 
 fn save(change: pure fn(edit Work)) {
@@ -134,10 +154,10 @@ fn save(change: pure fn(edit Work)) {
 
 // Makes a change that Undo can take back. Returns false if it moved no gold.
 fn change_gold(change: pure fn(edit Work)) -> ignorable Bool {
-  before = latest_gold()
+  before = latest_tuning()
   save(change)
-  if @gold == before { return false }
-  if not @is_mid_step { @history.record(before) }
+  if @gold == before.gold { return false }
+  if not @is_mid_step { @history.record(Step { before }) }
   @is_mid_step = not @strokes.is_empty()
   true
 }
@@ -159,10 +179,18 @@ pub fn follow(move: Move) -> Bool { change_gold(it => it.follow(move)) }
 pub fn scrape_bare(bowl: Bowl) { change_gold(it => it.gold.scrape_bare(bowl)) }
 pub fn start_over() { change_gold(it => it.gold = Gold.as_mended()) }
 
+// This is always a step by itself, so it ends any stroke that's under way.
+pub fn bring_back(tuning: Tuning) {
+  for bowl in Bowl.all { end_stroke(bowl) }
+  before = latest_tuning()
+  save(it => it.bring_back(tuning))
+  if @tuning != before { @history.record(Step { before, brought: tuning.rhythm }) }
+}
+
 // This ends any stroke that's under way, or the rest of it would be a step of its own.
 pub fn undo_last() {
-  var earlier = latest_gold()
-  if not @history.undo(edit earlier) { return }
+  var step = Step { before: latest_tuning() }
+  if not @history.undo(edit step) { return }
   for bowl in Bowl.all { end_stroke(bowl) }
-  save(it => it.gold = copy earlier)
+  save(it => it.take_back(step))
 }

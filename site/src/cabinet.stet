@@ -2,6 +2,7 @@
 import widgets/dialog
 import ./bench
 import ./cards { Card, Figures, KeepForm }
+import ./player
 import ./shelf { Shelved }
 import ./tunings { shelf_size }
 
@@ -33,5 +34,16 @@ pub view Cabinet(on.close) {
 }
 
 view Row(shelved: Shelved) {
-  <li><Card name={shelved.kept.name} tuning={shelved.kept.tuning}></Card></li>
+  live name = shelved.kept.name
+  live tuning = shelved.kept.tuning
+
+  <li>
+    <Card name={@name} tuning={@tuning}>
+      <div class="actions">
+        <button class="small" aria-label="Bring back {@name}" on.click={player.bring_back(@tuning)}>
+          "Bring back"
+        </button>
+      </div>
+    </Card>
+  </li>
 }

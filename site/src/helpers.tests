@@ -88,16 +88,17 @@ pub fn keep_gold(tab: BrowserTab, gold: Gold, is_heard: Bool = true) {
   tab.store(:local, "work", "\{\"gold\":{json.encode(gold)}}", is_heard: is_heard)
 }
 
-// Where the suggestions lead from the starting bowls, for 3 : 5 : 7 at 12.
-pub fn seven() -> Tuning {
+// Where the suggestions lead from the starting bowls.
+pub fn tuned_to(rhythm: Rhythm) -> Tuning {
   var gold = Gold.as_mended()
-  rhythm = Rhythm { dusk: 3, tide: 5, frost: 7, tempo: 12 }
   for bowl in Bowl.all {
     while advise(gold, bowl, rhythm.target(bowl)) is :make(move) { gold.make(move) }
   }
 
   Tuning { gold, rhythm }
 }
+
+pub fn seven() -> Tuning { tuned_to(Rhythm { dusk: 3, tide: 5, frost: 7, tempo: 12 }) }
 
 pub fn open_with_seven() -> BrowserTab {
   tab = open_tab("/")

@@ -6,6 +6,7 @@ import ./pulse
 import ./ringing { Chorus, Touch }
 import ./speaker { Loudspeakers }
 import ./trail { Trail }
+import ./tunings { Tuning }
 
 const full_force = 0.9
 const light_tap = 0.45
@@ -119,6 +120,11 @@ pub fn gild(move: Move, is_suggested: Bool = false) -> ignorable Bool {
   }
 
   true
+}
+
+pub fn bring_back(tuning: Tuning) {
+  bench.bring_back(tuning)
+  if bench.is_in_rhythm { play_together() }
 }
 
 // The strike starts their pulses together, and the rubbing keeps them going.
