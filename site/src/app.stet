@@ -1,5 +1,6 @@
 // Three mended bowls to strike, rub and gild, until their pulses fall into rhythm.
 import icons { Icon }
+import widgets/dialog
 import widgets/shortcuts
 import widgets/toasts
 import ./bench
@@ -13,6 +14,7 @@ import ./pot { Pot }
 import ./rhythms { Preset, Rhythm }
 import ./ribbons { Ribbons }
 import ./ringing
+import ./shelf
 import ./speaker { BrowserLoudspeakers, Loudspeakers }
 import ./station { Station }
 import ./synth
@@ -22,6 +24,9 @@ with Loudspeakers = BrowserLoudspeakers {}
 // Neither the sound nor the picture is touched behind the other's back.
 claim never uses speaker.send except [player.feel]
 claim never uses ringing.Chorus.feel except [player.feel, synth.Synth.feel]
+
+// Remove always asks first.
+claim before shelf.remove(_) { dialog.confirm returned true }
 
 view Page() {
   var keys = shortcuts.Listener()
@@ -79,6 +84,7 @@ view Page() {
     if @shows_help { <Help on.close={@shows_help = false}/> }
     if @shows_composer { <Composer on.close={@shows_composer = false}/> }
     if @shows_shelf { <Cabinet on.close={@shows_shelf = false}/> }
+    <dialog.ConfirmDialog/>
     <toasts.ToastList/>
   </main>
 }

@@ -3,4 +3,4 @@
 small, .tally { margin: 0; font-size: 0.85rem; color: var(--muted-foreground); }
 ul { display: grid; grid-template-columns: minmax(0, 1fr); gap: 0.6rem; margin: 0; padding: 0; list-style: none; outline: none; }
 li { margin: 0; }
-.actions { display: flex; flex-wrap: wrap; gap: 0.35rem; }
+.row { --gap: 0.35rem; }

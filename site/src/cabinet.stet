@@ -1,5 +1,6 @@
 // The sheet that shows the shelf.
 import widgets/dialog
+import widgets/toasts
 import ./bench
 import ./cards { Card, Figures, KeepForm }
 import ./player
@@ -37,11 +38,28 @@ view Row(shelved: Shelved) {
   live name = shelved.kept.name
   live tuning = shelved.kept.tuning
 
+  action ask_to_remove() {
+    skip if running
+
+    is_sure = await dialog.confirm(
+      "Remove “{@name}” from the shelf?",
+      detail: "Undo won't bring it back.",
+      accept: "Remove",
+      is_destructive: true,
+    )
+    if is_sure and not shelf.remove(shelved.storage_key) {
+      toasts.show("This browser wouldn't remove it.", kind: :error)
+    }
+  }
+
   <li>
     <Card name={@name} tuning={@tuning}>
-      <div class="actions">
+      <div class="row">
         <button class="small" aria-label="Bring back {@name}" on.click={player.bring_back(@tuning)}>
           "Bring back"
+        </button>
+        <button class="small ghost end" aria-label="Remove {@name}" on.click={ask_to_remove()}>
+          "Remove"
         </button>
       </div>
     </Card>

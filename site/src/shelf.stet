@@ -38,3 +38,12 @@ pub fn keep(name: Str, tuning: Tuning) fails Refusal {
 
   look_again()
 }
+
+// Returns false if the browser refuses.
+pub fn remove(storage_key: Str) -> Bool {
+  claim before Storage.set(_, erased, text) { erased == storage_key and text is none }
+
+  is_removed = Storage.set(:local, storage_key, none)
+  look_again()
+  is_removed
+}

@@ -97,3 +97,27 @@ test "the page says when the browser won't save a tuning, and doesn't show it as
   tab.click("Keep")
   expect tab.texts(css(".tuning h3")) == ["A"] and tab.count(role(:alert)) == 0
 }
+
+test "Remove asks first, and takes just that tuning, for good" {
+  tab = open_tab("/")
+  for number, name in ["A", "B", "C"] { shelve(tab, name, number) }
+  for step in ["Shelf", "Remove B"] { tab.click(step) }
+  expect tab.is_visible("Remove “B” from the shelf?")
+  if each(true, false) { tab.click("Cancel") } else { tab.press("escape") }
+  expect tab.texts(css(".tuning h3")) == ["C", "B", "A"]
+  shelve(tab, "D", 3, is_heard: false)
+  for step in ["Remove B", "Remove", "Close"] { tab.click(step) }
+  expect tab.is_disabled("Undo") and pot(tab) == 86
+  tab.reload()
+  expect names(tab) == ["D", "C", "A"]
+}
+
+test "Remove spares a newer tuning that another tab has kept under the same name" {
+  tab = open_tab("/")
+  shelve(tab, "A", 1)
+  for step in ["Shelf", "Remove A"] { tab.click(step) }
+  tab.store(:local, "shelf/1", none, is_heard: false)
+  shelve(tab, "A", 2, is_heard: false)
+  tab.click("Remove")
+  expect tab.texts(css(".tuning h3")) == ["A"]
+}
