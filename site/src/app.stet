@@ -70,10 +70,10 @@ view Page() {
       </p>
     }
     if bench.has_unread_notice {
-      <div class="alert warning unread" role="alert">
-        <p>"Your saved work couldn't be read, and has been set aside."</p>
-        <button class="small" on.click={bench.dismiss_unread_notice()}>"Dismiss"</button>
-      </div>
+      <Notice text="Your saved work couldn't be read, and has been set aside." on.dismiss={bench.dismiss_unread_notice()}/>
+    }
+    if shelf.unread_count > 0 {
+      <Notice text={unread_tunings(shelf.unread_count)} on.dismiss={shelf.dismiss_unread_notice()}/>
     }
     <div class="stations">
       for bowl in Bowl.all { <Station bowl={bowl}/> }
@@ -87,6 +87,18 @@ view Page() {
     <dialog.ConfirmDialog/>
     <toasts.ToastList/>
   </main>
+}
+
+view Notice(text: Str, on.dismiss) {
+  <div class="alert warning unread" role="alert">
+    <p>{text}</p>
+    <button class="small" on.click={on.dismiss()}>"Dismiss"</button>
+  </div>
+}
+
+fn unread_tunings(count: Int) -> Text {
+  if count == 1 { return "A tuning on the shelf couldn't be read, and has been set aside." }
+  "{count} tunings on the shelf couldn't be read, and have been set aside."
 }
 
 fn in_words(rhythm: Rhythm) -> Text {

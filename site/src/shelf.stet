@@ -9,24 +9,34 @@ const prefix = "shelf/"
 
 pub data Shelved { key storage_key: Text, kept: Kept }
 
-// The newest is first.
-pub var all = read_all()
+// The newest tuning is first. `unread` has the keys of those that can't be read.
+data Contents { tunings: List<Shelved> = [], unread: List<Text> = [] }
+
+var contents = read_contents()
+
+// The notice goes even if the browser has no room to move these aside.
+var dismissed: List<Text> = []
 
 live other_tabs = storage.watch(prefix, on.outside_change: look_again())
 
-fn saved_keys() -> List<Text> { Storage.keys(:local).filter(it => it.starts_with(prefix)) }
+pub live all = @contents.tunings
+pub live unread_count = @contents.unread.count(it => not @dismissed.has(it))
 
-fn read_all() -> List<Shelved> {
-  var found = List<Shelved>()
-  for storage_key in saved_keys() {
+fn read_contents() -> Contents {
+  var found = Contents {}
+  for storage_key in Storage.keys(:local).filter(it => it.starts_with(prefix)) {
     text = Storage.get(:local, storage_key) else continue
-    if json.try_decode<Kept>(text) is some(kept) { found.push(Shelved { storage_key, kept }) }
+    match json.try_decode<Kept>(text) {
+      some(kept) => found.tunings.push(Shelved { storage_key, kept })
+      none => found.unread.push(storage_key)
+    }
   }
 
-  found.sorted_by(it => -it.kept.number)
+  found.tunings.sort_by(it => -it.kept.number)
+  found
 }
 
-pub fn look_again() { @all = read_all() }
+pub fn look_again() { @contents = read_contents() }
 
 pub fn keep(name: Str, tuning: Tuning) fails Refusal {
   // News of another tab's save takes a moment to arrive.
@@ -46,4 +56,19 @@ pub fn remove(storage_key: Str) -> Bool {
   is_removed = Storage.set(:local, storage_key, none)
   look_again()
   is_removed
+}
+
+// Nothing is moved until now, or a tab that nobody is looking at could take the only notice.
+pub fn dismiss_unread_notice() {
+  @dismissed = @contents.unread
+  for storage_key in copy @dismissed { set_aside(storage_key) }
+  look_again()
+}
+
+pub fn set_aside(storage_key: Str) {
+  text = Storage.get(:local, storage_key) else return
+  if json.try_decode<Kept>(text) is not none { return }
+  if Storage.set_if_unchanged(:local, "shelf.unread/{page.uuid()}", none, text) {
+    _ = Storage.set(:local, storage_key, none)
+  }
 }

@@ -121,3 +121,63 @@ test "Remove spares a newer tuning that another tab has kept under the same name
   tab.click("Remove")
   expect tab.texts(css(".tuning h3")) == ["A"]
 }
+
+const unread_notice = "A tuning on the shelf couldn't be read, and has been set aside."
+
+fn set_aside_texts(tab: BrowserTab) -> List<Text> {
+  tab.stored_keys(:local)
+    .filter(it => it.starts_with("shelf.unread/"))
+    .filter_map(it => tab.stored(:local, it))
+}
+
+test "a tuning that can't be read gets a notice, and costs neither the others nor the bowls" {
+  set_time_limit(120s)
+  tab = open_tab("/")
+  keep_gold(tab, heaped_on_dusk(3))
+  for number in 1..=12 { shelve(tab, "N{number}", number) }
+  text = tab.stored(:local, "shelf/5") else panic("it has just been kept")
+  spoiled = each<Text>(
+    text.first_bytes(100),
+    text.replace(`"pot":77`, `"pot":78`),
+    text.replace(`"bearing":305`, `"bearing":306`),
+    text.replace(`"tempo":12`, `"tempo":26`),
+    text.replace("N5", " "),
+  )
+
+  tab.store(:local, "shelf/5", spoiled)
+  tab.reload()
+  others = [12, 11, 10, 9, 8, 7, 6, 4, 3, 2, 1].map(number => "N{number}")
+  expect tab.texts(css(".unread p")) == [unread_notice] and names(tab) == others and pot(tab) == 105
+  keep_as(tab, "N5")
+  tab.reload()
+  tab.click("Dismiss")
+  tab.reload()
+  expect not tab.is_visible(unread_notice) and set_aside_texts(tab) == [spoiled]
+  expect names(tab) == ["N5"] + others
+}
+
+test "a tuning that can't be read isn't erased if there's no room to move it" {
+  tab = open_tab("/")
+  for key in ["shelf/1", "shelf/2"] { tab.store(:local, key, "\{broken") }
+  expect tab.is_visible("2 tunings on the shelf couldn't be read, and have been set aside.")
+  tab.set_storage_full(true)
+  tab.click("Dismiss")
+  expect tab.count(role(:alert)) == 0 and tab.stored(:local, "shelf/1") == "\{broken"
+}
+
+test "Dismiss leaves a tuning that has just become readable" {
+  tab = open_tab("/")
+  tab.store(:local, "shelf/1", "\{broken")
+  shelve(tab, "A", 1, is_heard: false)
+  tab.click("Dismiss")
+  expect names(tab) == ["A"] and set_aside_texts(tab).is_empty()
+}
+
+test "work that can't be read doesn't cost the shelf" {
+  tab = open_tab("/")
+  keep_as(tab, "A")
+  tab.store(:local, "work", "\{broken")
+  tab.reload()
+  tab.click("Scrape Dusk bare")
+  expect names(tab) == ["A"]
+}
