@@ -70,7 +70,10 @@ view Page() {
       </p>
     }
     if bench.has_unread_notice {
-      <Notice text="Your saved work couldn't be read, and has been set aside." on.dismiss={bench.dismiss_unread_notice()}/>
+      <Notice
+        text="Your saved work couldn't be read, and has been set aside."
+        on.dismiss={bench.dismiss_unread_notice()}
+      />
     }
     if shelf.unread_count > 0 {
       <Notice text={unread_tunings(shelf.unread_count)} on.dismiss={shelf.dismiss_unread_notice()}/>
@@ -97,7 +100,10 @@ view Notice(text: Str, on.dismiss) {
 }
 
 fn unread_tunings(count: Int) -> Text {
-  if count == 1 { return "A tuning on the shelf couldn't be read, and has been set aside." }
+  if count == 1 {
+    return "A tuning on the shelf couldn't be read, and has been set aside."
+  }
+
   "{count} tunings on the shelf couldn't be read, and have been set aside."
 }
 

@@ -34,6 +34,15 @@ pub fn Gold.new() -> Gold {
   Gold { pot: all_dabs, dabs: [] }
 }
 
+// These dabs are on the bowls, and the rest are in the pot.
+pub fn Gold.of(dabs: [Dab]) -> Gold? {
+  claim (result is not none) == (dabs.size <= 108 and every dab in dabs { is_on_a_seam(dab) })
+  claim if result is some(gold) { gold.dabs == dabs }
+
+  if dabs.size > all_dabs or not dabs.all(is_on_a_seam) { return none }
+  Gold { pot: all_dabs - dabs.size, dabs }
+}
+
 // The bowls as their mender left them, with a dab on every fourth spot.
 pub fn Gold.as_mended() -> Gold {
   var gold = Gold()
