@@ -9,6 +9,7 @@ import ./cabinet { Cabinet }
 import ./chooser { RhythmChooser }
 import ./composer { Composer }
 import ./help { Help }
+import ./offer { Offer }
 import ./player
 import ./pot { Pot }
 import ./rhythms { Preset, Rhythm }
@@ -78,6 +79,9 @@ view Page() {
     if shelf.unread_count > 0 {
       <Notice text={unread_tunings(shelf.unread_count)} on.dismiss={shelf.dismiss_unread_notice()}/>
     }
+    if offer.is_broken {
+      <Notice text="That link is cut short or damaged, so nothing has changed." on.dismiss={offer.forget_link()}/>
+    }
     <div class="stations">
       for bowl in Bowl.all { <Station bowl={bowl}/> }
     </div>
@@ -86,6 +90,9 @@ view Page() {
     </div>
     if @shows_help { <Help on.close={@shows_help = false}/> }
     if @shows_composer { <Composer on.close={@shows_composer = false}/> }
+    if offer.offered is some(sent) {
+      <Offer key={sent.name} sent={sent} on.open_shelf={@shows_shelf = true}/>
+    }
     if @shows_shelf { <Cabinet on.close={@shows_shelf = false}/> }
     <dialog.ConfirmDialog/>
     <toasts.ToastList/>

@@ -3,6 +3,8 @@ import widgets/dialog
 import widgets/toasts
 import ./bench
 import ./cards { Card, Figures, KeepForm }
+import ./links { Sent }
+import ./offer
 import ./player
 import ./shelf { Shelved }
 import ./tunings { shelf_size }
@@ -38,6 +40,18 @@ view Row(shelved: Shelved) {
   live name = shelved.kept.name
   live tuning = shelved.kept.tuning
 
+  // The link is shown too, since a browser may refuse to copy it.
+  var link = ""
+  var is_copied = false
+
+  action copy_link() {
+    skip if running
+
+    address = offer.link_to(Sent { name: @name, tuning: @tuning })
+    @is_copied = await Clipboard.write(address)
+    @link = address
+  }
+
   action ask_to_remove() {
     skip if running
 
@@ -58,10 +72,17 @@ view Row(shelved: Shelved) {
         <button class="small" aria-label="Bring back {@name}" on.click={player.bring_back(@tuning)}>
           "Bring back"
         </button>
+        <button class="small" aria-label="Copy link to {@name}" on.click={copy_link()}>"Copy link"</button>
         <button class="small ghost end" aria-label="Remove {@name}" on.click={ask_to_remove()}>
           "Remove"
         </button>
       </div>
+      if not @link.is_empty() {
+        <input readonly aria-label="Link to {@name}" value={@link}/>
+        <small role="status">
+          if @is_copied { "Copied." } else { "This browser wouldn't copy it, so copy it from here." }
+        </small>
+      }
     </Card>
   </li>
 }

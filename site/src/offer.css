@@ -1,0 +1,3 @@
+.offer { width: min(27rem, 100% - 1.5rem); max-width: none; }
+.offer > button.primary { width: 100%; }
+small { display: block; color: var(--muted-foreground); }

@@ -1,0 +1,51 @@
+// Offers the tuning that's in the page's address. It stays there until the visitor has chosen.
+import browser
+import router
+import widgets/dialog
+import widgets/toasts
+import ./cards { Card, KeepForm }
+import ./links { Sent }
+import ./player
+import ./shelf
+import ./tunings { shelf_size }
+
+pub live offered = links.read(router.fragment())
+pub live is_broken = @offered is none and links.is_for_a_tuning(router.fragment())
+
+pub fn link_to(sent: Sent) -> Text { "{window.origin}/#{links.write(sent)}" }
+
+// This leaves no entry for Back or a reload to offer again.
+pub fn forget_link() { router.replace("/") }
+
+pub view Offer(sent: Sent, on.open_shelf) {
+  <dialog.AlertDialog class="offer" aria-label="A tuning for you" on.close={forget_link()}>
+    <header>
+      <h2>"A tuning for you"</h2>
+      <button class="small" on.click={forget_link()}>"Decline"</button>
+    </header>
+    <Card name={sent.name} tuning={sent.tuning}></Card>
+    <button
+      class="primary"
+      on.click={
+        player.bring_back(sent.tuning)
+        forget_link()
+      }
+    >
+      "Put it on the bowls"
+    </button>
+    <small>
+      "That replaces your gold and rhythm, and Undo takes it back. Or keep it on your shelf."
+    </small>
+    <KeepForm
+      tuning={sent.tuning}
+      first_name={sent.name}
+      on.keep={
+        toasts.show("It's on your shelf.", kind: :success)
+        forget_link()
+      }
+    />
+    if shelf.all.size >= shelf_size {
+      <button class="ghost small" on.click={on.open_shelf()}>"Make room on the shelf"</button>
+    }
+  </dialog.AlertDialog>
+}
