@@ -80,7 +80,10 @@ view Page() {
       <Notice text={unread_tunings(shelf.unread_count)} on.dismiss={shelf.dismiss_unread_notice()}/>
     }
     if offer.is_broken {
-      <Notice text="That link is cut short or damaged, so nothing has changed." on.dismiss={offer.forget_link()}/>
+      <Notice
+        text="That link is cut short or damaged, so nothing has changed."
+        on.dismiss={offer.forget_link()}
+      />
     }
     <div class="stations">
       for bowl in Bowl.all { <Station bowl={bowl}/> }

@@ -1,6 +1,7 @@
 .cabinet { width: min(25rem, 100%); max-width: none; }
 .present { display: grid; gap: 0.5rem; padding-bottom: 1.1rem; border-bottom: 1px solid var(--line); }
 small, .tally { margin: 0; font-size: 0.85rem; color: var(--muted-foreground); }
+.tally { margin-bottom: 0.5rem; }
 ul { display: grid; grid-template-columns: minmax(0, 1fr); gap: 0.6rem; margin: 0; padding: 0; list-style: none; outline: none; }
 li { margin: 0; }
 .row { --gap: 0.35rem; }

@@ -10,6 +10,8 @@ import ./shelf { Shelved }
 import ./tunings { shelf_size }
 
 pub view Cabinet(on.close) {
+  var last_linked = ""
+
   // A tab that was frozen may have missed another's saves.
   task look { shelf.look_again() }
 
@@ -31,12 +33,13 @@ pub view Cabinet(on.close) {
       }
     </p>
     <ul tabindex="-1">
-      for shelved in shelf.all { <Row shelved={shelved}/> }
+      for shelved in shelf.all { <Row shelved={shelved} last_linked={edit @last_linked}/> }
     </ul>
   </dialog.Sheet>
 }
 
-view Row(shelved: Shelved) {
+// `last_linked` is the key of the only row whose link is on show.
+view Row(shelved: Shelved, edit last_linked: Text) {
   live name = shelved.kept.name
   live tuning = shelved.kept.tuning
 
@@ -50,6 +53,7 @@ view Row(shelved: Shelved) {
     address = offer.link_to(Sent { name: @name, tuning: @tuning })
     @is_copied = await Clipboard.write(address)
     @link = address
+    @last_linked = shelved.storage_key
   }
 
   action ask_to_remove() {
@@ -72,15 +76,21 @@ view Row(shelved: Shelved) {
         <button class="small" aria-label="Bring back {@name}" on.click={player.bring_back(@tuning)}>
           "Bring back"
         </button>
-        <button class="small" aria-label="Copy link to {@name}" on.click={copy_link()}>"Copy link"</button>
+        <button class="small" aria-label="Copy link to {@name}" on.click={copy_link()}>
+          "Copy link"
+        </button>
         <button class="small ghost end" aria-label="Remove {@name}" on.click={ask_to_remove()}>
           "Remove"
         </button>
       </div>
-      if not @link.is_empty() {
+      if @last_linked == shelved.storage_key {
         <input readonly aria-label="Link to {@name}" value={@link}/>
         <small role="status">
-          if @is_copied { "Copied." } else { "This browser wouldn't copy it, so copy it from here." }
+          if @is_copied {
+            "Copied."
+          } else {
+            "This browser wouldn't copy it, so copy it from here."
+          }
         </small>
       }
     </Card>

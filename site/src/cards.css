@@ -13,4 +13,5 @@ p { margin: 0; font-size: 0.85rem; }
 .rates span { color: var(--tint); }
 
 form { display: grid; grid-template-columns: minmax(0, 1fr) auto; gap: 0.4rem 0.5rem; align-items: end; }
+form button { align-self: end; }
 form p { grid-column: 1 / -1; overflow-wrap: anywhere; }

@@ -86,6 +86,14 @@ test "a link that's followed in an open tab replaces the offer before it" {
   expect tab.texts(css(".offer h3")) == ["Other"] and tab.value("Name") == "Other"
 }
 
+test "only the link that was last copied says so" {
+  tab = open_tab("/")
+  for number, name in ["A", "B"] { shelve(tab, name, number) }
+  for step in ["Shelf", "Copy link to B", "Copy link to A"] { tab.click(step) }
+  expect tab.texts(css(".tuning:has(input) h3")) == ["A"]
+  expect tab.texts(css(".tuning [role=status]")) == ["Copied."]
+}
+
 fn link_with(dabs: Int, place: u8) -> Text {
   "/#tuning={codec.base64_url(concat([[3, 5, 7, 12, u8(dabs)], List.filled(dabs, place), "Seven"]))}.end"
 }
