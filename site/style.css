@@ -46,11 +46,14 @@ dialog > header h2 { font-size: 1.5rem; color: var(--gold); }
   .workbench .ribbons { grid-column: 1 / -1; order: -1; }
 }
 
-/* On a phone the bowls are in a column, and the pot stays in reach at the bottom. */
-@media (max-width: 740px) {
+/* On a phone the pot stays in reach at the bottom, and on an upright one the bowls are in a column. */
+@media (max-width: 740px), (max-height: 500px) {
   main { gap: 1.25rem; padding: 1rem 0.75rem 0; }
   h1 { font-size: 1.6rem; }
-  .stations { grid-template-columns: minmax(0, 26rem); justify-content: center; }
   .workbench { display: contents; }
-  .workbench .ribbons { order: 0; }
+  .openers { display: flex; gap: 0.35rem; justify-self: end; }
+}
+
+@media (max-width: 740px) {
+  .stations { grid-template-columns: minmax(0, 26rem); justify-content: center; }
 }

@@ -10,6 +10,7 @@ import ./chooser { RhythmChooser }
 import ./composer { Composer }
 import ./help { Help }
 import ./offer { Offer }
+import ./phone
 import ./player
 import ./pot { Pot }
 import ./rhythms { Preset, Rhythm }
@@ -59,9 +60,11 @@ view Page() {
           <Icon name={icons.hand}/>
           "Hush"
         </button>
-        <button class="open-shelf" on.click={@shows_shelf = true}>
-          <Icon name={icons.library}/>"Shelf"
-        </button>
+        if not phone.is_in_use {
+          <button class="open-shelf" on.click={@shows_shelf = true}>
+            <Icon name={icons.library}/>"Shelf"
+          </button>
+        }
         <button class="ghost" on.click={@shows_help = true}>"How it works"</button>
       </div>
     </header>
@@ -89,7 +92,16 @@ view Page() {
       for bowl in Bowl.all { <Station bowl={bowl}/> }
     </div>
     <div class="workbench">
-      <RhythmChooser on.compose={@shows_composer = true}/><Ribbons/><Pot/>
+      <RhythmChooser on.compose={@shows_composer = true}/>
+      if not phone.is_in_use { <Ribbons/> }
+      <Pot>
+        if phone.is_in_use {
+          <div class="openers">
+            <button class="small" on.click={@shows_composer = true}>"Rhythms"</button>
+            <button class="small" on.click={@shows_shelf = true}>"Shelf"</button>
+          </div>
+        }
+      </Pot>
     </div>
     if @shows_help { <Help on.close={@shows_help = false}/> }
     if @shows_composer { <Composer on.close={@shows_composer = false}/> }

@@ -2,7 +2,7 @@
 .rhythms { display: grid; grid-template-columns: repeat(4, 1fr); gap: 0.35rem; }
 .compose { grid-area: 1 / 4 / span 2; gap: 0.2rem; place-content: center; justify-items: center; }
 
-button { position: relative; display: grid; gap: 0; height: auto; padding: 0.35rem 0.5rem; border: 1px solid var(--line); background: none; }
+button { position: relative; display: grid; gap: 0; height: auto; padding: 0.35rem; border: 1px solid var(--line); background: none; }
 button:hover { background: #ffffff0d; }
 button[aria-pressed="true"] { border-color: var(--gold); color: var(--gold); background: #e9bd5a14; }
 .ratio { font: 1.05rem/1.2 var(--font-heading); font-variant-numeric: lining-nums; white-space: nowrap; }

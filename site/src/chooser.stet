@@ -6,19 +6,7 @@ import ./rhythms { Preset }
 pub view RhythmChooser(on.compose) {
   <section class="chooser" aria-label="Rhythm">
     <div class="rhythms">
-      for preset in Preset.all {
-        rhythm = preset.rhythm()
-        is_found = bench.found.has(preset)
-        <button
-          class.found={is_found}
-          aria-label="{preset.title}, {rhythm.ratio()}{if is_found { ", found" } else { "" }}"
-          aria-pressed={rhythm == bench.rhythm}
-          on.click={bench.choose(rhythm)}
-        >
-          <span class="ratio">{rhythm.ratio()}</span>
-          <small>{preset.title}</small>
-        </button>
-      }
+      <PresetButtons/>
       <ComposeButton on.click={on.compose()}/>
     </div>
     <label>
@@ -31,6 +19,25 @@ pub view RhythmChooser(on.compose) {
       "Suggest dabs"
     </label>
   </section>
+}
+
+pub view PresetButtons(on.choose) {
+  for preset in Preset.all {
+    rhythm = preset.rhythm()
+    is_found = bench.found.has(preset)
+    <button
+      class.found={is_found}
+      aria-label="{preset.title}, {rhythm.ratio()}{if is_found { ", found" } else { "" }}"
+      aria-pressed={rhythm == bench.rhythm}
+      on.click={
+        bench.choose(rhythm)
+        on.choose()
+      }
+    >
+      <span class="ratio">{rhythm.ratio()}</span>
+      <small>{preset.title}</small>
+    </button>
+  }
 }
 
 // It shows the chosen rhythm when that isn't one of the six.

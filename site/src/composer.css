@@ -1,5 +1,8 @@
 .composer { width: min(27rem, 100% - 1.5rem); max-width: none; }
 
+.presets { display: grid; grid-template-columns: repeat(3, 1fr); gap: 0.35rem; }
+h3 { font: 1.15rem var(--font-heading); color: var(--gold); }
+
 form { display: grid; gap: 0.9rem; }
 .settings { display: grid; grid-template-columns: 3fr minmax(6.5rem, 1.4fr); gap: 1.25rem; }
 .counts { display: grid; grid-template-columns: repeat(3, 1fr); gap: 0.4rem; }

@@ -1,15 +1,23 @@
-// The dialog in which to set a rhythm of one's own.
+// The dialog in which to set a rhythm of one's own. On a phone it has the six as well.
 import widgets/dialog
 import ./bench
 import ./bowls { Bowl }
+import ./chooser { PresetButtons }
 import ./composing { Flaw, Settings }
+import ./phone
 
 pub view Composer(on.close) {
-  <dialog.Dialog class="composer" aria-label="Your own rhythm" on.close={on.close()}>
+  live title = if phone.is_in_use { "Rhythms" } else { "Your own rhythm" }
+
+  <dialog.Dialog class="composer" aria-label={@title} on.close={on.close()}>
     <header>
-      <h2>"Your own rhythm"</h2>
+      <h2>{@title}</h2>
       <button class="small" on.click={on.close()}>"Close"</button>
     </header>
+    if phone.is_in_use {
+      <div class="presets"><PresetButtons on.choose={on.close()}/></div>
+      <h3>"Or your own"</h3>
+    }
     <SettingsForm on.set={on.close()}/>
   </dialog.Dialog>
 }

@@ -5,11 +5,18 @@ svg { flex: none; width: 6.5rem; }
 .count { margin: 0; color: var(--muted-foreground); font-size: 0.85rem; white-space: nowrap; }
 .count strong { font: 1.5rem/1 var(--font-heading); font-variant-numeric: lining-nums; color: var(--gold); }
 
-@media (max-width: 740px) {
-  .pot { position: sticky; bottom: 0; z-index: 1; gap: 0.6rem; margin: 0 -0.75rem; padding: 0.5rem 0.75rem; border-top: 1px solid var(--line); background: #14110ff2; }
-  svg { width: 3.5rem; }
-  .tools { display: flex; flex-wrap: wrap; gap: 0.2rem; align-items: center; }
-  .count { width: 100%; }
+@media (max-width: 740px), (max-height: 500px) {
+  .pot { position: sticky; bottom: 0; z-index: 2; display: grid; grid-template-columns: auto 1fr auto; gap: 0.35rem 0.5rem; margin: 0 -0.75rem; padding: 0.5rem 0.75rem; border-top: 1px solid var(--line); background: #14110ff2; }
+  svg { width: 2.2rem; }
+  .tools { display: contents; }
+  .count { line-height: 1.15; white-space: normal; }
   .count strong { font-size: 1.1rem; }
+  .segmented { grid-column: span 2; justify-self: start; }
+  .history { justify-self: end; }
   .tools button { padding-inline: 0.5rem; }
+}
+
+@media (min-width: 641px) and (max-height: 500px) {
+  .pot { grid-template-columns: auto 1fr auto auto auto; }
+  .segmented { grid-column: auto; }
 }

@@ -6,11 +6,13 @@ import ./gold { Gold, all_dabs }
 // Dabs that are each this many degrees from the last pack like the seeds of a sunflower.
 const golden_angle = 137.508
 
-pub view Pot() {
+// On a phone this is the bar at the bottom, and `children` are its other buttons.
+pub view Pot(children: view()) {
   <section class="pot" aria-label="Gold">
     <Dish dabs={bench.gold.pot}/>
     <div class="tools">
       <p class="count"><strong>{bench.gold.pot}</strong>" of {all_dabs} dabs in the pot"</p>
+      children()
       <div class="segmented" role="group" aria-label="Tool">
         <button aria-pressed={bench.tool == :brush} on.click={bench.pick_up(:brush)}>
           <Icon name={icons.brush}/>"Paint"
@@ -19,7 +21,7 @@ pub view Pot() {
           <Icon name={icons.eraser}/>"Scrape"
         </button>
       </div>
-      <div>
+      <div class="history">
         <button class="ghost small" disabled={not bench.can_undo} on.click={bench.undo_last()}>
           "Undo"
         </button>

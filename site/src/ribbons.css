@@ -11,4 +11,8 @@ text { font: 14px var(--font-heading); text-anchor: end; fill: var(--tint); }
 .gilded .beat { fill: #fffbe0; stroke: none; r: 2px; }
 .playhead { fill: white; }
 
-@media (max-width: 740px) { text { font-size: 18px; } }
+/* It's above its bowl, clear of the finger, and stays in sight for as long as the bowl does. */
+.lone { position: sticky; top: 0; z-index: 1; padding: 0.4rem 0.25rem; border-radius: 0.5rem; background: #14110fe6; }
+.lone text { font-size: 21px; }
+.lone .beat { r: 4.5px; }
+.lone .gilded .beat { r: 3px; }

@@ -44,10 +44,8 @@ pub view Ribbons() {
       role="img"
       aria-label="Each bowl's pulse, against the beats of {bench.rhythm.ratio()}"
     >
-      for bar in 0..=bars {
-        <path class="bar-line" d="M {length * F64(bar) / F64(bars)} 0 v {3.0 * row_height}"/>
-      }
-      for bowl in Bowl.all { <Ribbon bowl={bowl}/> }
+      <BarLines rows={3}/>
+      for row, bowl in Bowl.all key row { <Ribbon bowl={bowl} row={row}/> }
     </svg>
     <figcaption>
       "Each swell is a pulse. A bowl is in time when its swells sit on its dots."
@@ -55,7 +53,26 @@ pub view Ribbons() {
   </figure>
 }
 
-view Ribbon(bowl: Bowl) {
+// A phone has no room for all three together, so each goes with its bowl.
+pub view LoneRibbon(bowl: Bowl) {
+  <svg
+    class="lone"
+    viewBox="-62 0 {length + 70.0} {row_height}"
+    role="img"
+    aria-label="{bowl.title}'s pulse, against the beats of {bench.rhythm.ratio()}"
+  >
+    <BarLines rows={1}/>
+    <Ribbon bowl={bowl} row={0}/>
+  </svg>
+}
+
+view BarLines(rows: Int) {
+  for bar in 0..=bars {
+    <path class="bar-line" d="M {length * F64(bar) / F64(bars)} 0 v {F64(rows) * row_height}"/>
+  }
+}
+
+view Ribbon(bowl: Bowl, row: Int) {
   live rate = bench.gold.rate(bowl)
   live pulses = pulses_shown(@rate, bench.rhythm)
   live beats = bars * bench.rhythm.pulses_a_bar(bowl)
@@ -64,7 +81,7 @@ view Ribbon(bowl: Bowl) {
   <g
     class={bowl.name}
     class.gilded={is_in_time(@rate, bench.rhythm.target(bowl))}
-    transform="translate(0 {row_height * (F64(Int(bowl)) + 0.5)})"
+    transform="translate(0 {row_height * (F64(row) + 0.5)})"
   >
     <text x="-12" y="4">{bowl.title}</text>
     <path class="ribbon" d={outline(@pulses)}/>

@@ -9,6 +9,7 @@
   aspect-ratio: 400 / 360;
 }
 .picture :global(.layer) { position: absolute; inset: 0; width: 100%; overflow: visible; will-change: transform; }
+@media (max-width: 740px) { .picture { margin-top: 0; } }
 
 hgroup { display: flex; flex-wrap: wrap; gap: 0 0.6rem; align-items: baseline; justify-content: center; }
 h2 { font-size: 1.35rem; color: var(--tint); }

@@ -3,8 +3,10 @@ import ./bench
 import ./bowls { Bowl }
 import ./metal { Metal }
 import ./motion { Halo, Motion }
+import ./phone
 import ./player
 import ./pulse { per_minute, per_second }
+import ./ribbons { LoneRibbon }
 import ./suggestion { Suggestion }
 import ./surface { Surface }
 
@@ -12,6 +14,7 @@ pub view Station(bowl: Bowl) {
   live rate = bench.gold.rate(bowl)
 
   <section class="station {bowl.name}" aria-label={bowl.title}>
+    if phone.is_in_use { <LoneRibbon bowl={bowl}/> }
     <div class="picture">
       <Halo bowl={bowl}/>
       <Metal bowl={bowl}/>

@@ -1,0 +1,65 @@
+import test_tabs { BoundingBox, BrowserTab, css, open_tab, role }
+import ./bowls { Bowl }
+import ./helpers { compose, heaped_on_dusk, keep_gold, shelve, targets }
+
+with test_tabs
+
+fn bottom(box: BoundingBox) -> F64 { box.y + box.height }
+
+fn open_on_a_phone() -> (BrowserTab, F64) {
+  (width, height) = each((320, 568), (390, 844), (844, 390))
+  tab = open_tab("/")
+  tab.resize(width, height)
+  (tab, F64(height))
+}
+
+test "wherever a phone is scrolled to, each bowl in sight has its ribbon, and the bar is in reach" {
+  set_time_limit(120s)
+  (tab, height) = open_on_a_phone()
+  var seen = Set<Bowl>()
+  for _ in 0..14 {
+    bar = tab.bounding_box(css(".pot"))
+    for bowl in Bowl.all {
+      picture = tab.bounding_box("{bowl.title} bowl")
+      if picture.y >= bar.y or bottom(picture) <= 0.0 { continue }
+      seen.add(bowl)
+      ribbon = tab.bounding_box(css(".{bowl.name} .ribbon"))
+      expect ribbon.y >= 0.0 and bottom(ribbon) <= bar.y
+    }
+
+    for button in ["Rhythms", "Shelf", "Scrape", "Start over"] {
+      expect 0.0 < bottom(tab.bounding_box(button)) <= height
+    }
+
+    tab.scroll_by("Shelf", 0.0, 120.0)
+  }
+
+  expect seen.size == 3 and not tab.overflows_horizontally(css("html, .pot"))
+}
+
+test "on a phone, one tap shows the six rhythms, the settings or the shelf" {
+  (tab, _) = open_on_a_phone()
+  shelve(tab, "W".repeat(30), 1)
+  tab.tap("Rhythms")
+  expect tab.value("Bars a minute") == "24" and not tab.overflows_horizontally(role(:dialog))
+  tab.tap(css("dialog button", showing: "Rain"))
+  expect targets(tab) == ["80", "100", "120"] and tab.count(role(:dialog)) == 0
+  tab.tap("Shelf")
+  expect tab.count(css(".tuning")) == 1 and not tab.overflows_horizontally(role(:dialog))
+}
+
+test "a phone's ribbons are the same ones, each with its own bowl" {
+  tab = open_tab("/")
+  keep_gold(tab, heaped_on_dusk(4))
+  outlines = Bowl.all.map(bowl => tab.attribute(css(".{bowl.name} .ribbon"), "d"))
+  tab.resize(390, 844)
+  expect Bowl.all.map(bowl => tab.attribute(css(".station.{bowl.name} .ribbon"), "d")) == outlines
+  expect tab.count(css(".ribbon")) == 3 and tab.count(css(".station.dusk .gilded")) == 1
+}
+
+test "at 1280 by 800, the bowls, the ribbons and the pot fit without scrolling" {
+  tab = open_tab("/")
+  if each(true, false) { compose(tab, "9", "9", "9", "20") }
+  expect bottom(tab.bounding_box(css("main"))) <= 800.0 and tab.count(css(".ribbons .ribbon")) == 3
+  expect not tab.overflows_horizontally(css("html"))
+}
