@@ -46,6 +46,10 @@ test "the explanation opens and closes" {
   tab = open_tab("/")
   tab.click("How it works")
   expect tab.has_text(role(:dialog), "An even bowl has one pitch.")
+  for topic in ["Ribbons.", "Your own rhythm.", "The shelf.", "Sending one."] {
+    expect tab.texts(css(".help strong")).has(topic)
+  }
+
   tab.press("escape")
   expect tab.count(role(:dialog)) == 0
 }

@@ -59,6 +59,32 @@ pub view Help(on.close) {
       "Choose a ratio, and bring each bowl within 0.3 pulses a minute of its target. "
       "Leave a bowl on Rub to hear it change as you paint."
     </p>
+    <p>
+      <strong>"Ribbons. "</strong>
+      "Each swell is a pulse, and a bowl is in time when its swells sit on its dots. "
+      "A flat ribbon has no pulse, and a fine comb has one that's too fast to draw. "
+      "Turn off Suggest dabs to go by these and by ear, and it stays off until you turn it on. "
+      "On a phone, each ribbon is above its bowl, and Rhythms and Shelf are in the bar at the bottom."
+    </p>
+    <p>
+      <strong>"Your own rhythm. "</strong>
+      "Press Compose to give each bowl 1 to 9 pulses in a bar, at 10 to 60 bars a minute. "
+      "A bowl's target is its count times the tempo, and can't pass 180. "
+      "It earns a seal only if its three targets are those of one of the six."
+    </p>
+    <p>
+      <strong>"The shelf. "</strong>
+      "A tuning is all the gold on the bowls, with the chosen rhythm, in time or not. "
+      "Keep up to twelve in this browser, each under its own name of up to 30 characters. "
+      "Any that's on the bowls now is marked. Bring back replaces the gold and the rhythm. "
+      "One Undo takes that back, though a rhythm that you've chosen since stays. "
+      "Only Remove takes a tuning off the shelf, and it asks first."
+    </p>
+    <p>
+      <strong>"Sending one. "</strong>
+      "Copy link, on the shelf, gives a link that holds the whole tuning. "
+      "Whoever opens it can put it on their bowls, keep it, or decline, and nothing changes until they choose."
+    </p>
     <shortcuts.Sheet commands={commands}/>
     <small>
       "Tab to a bowl, and the arrow keys move along its seams. Enter uses the tool there, and Delete scrapes."
