@@ -27,6 +27,17 @@ with Loudspeakers = BrowserLoudspeakers {}
 claim never uses speaker.send except [player.feel]
 claim never uses ringing.Chorus.feel except [player.feel, synth.Synth.feel]
 
+// The shelf's three functions are the only ones that write to storage, apart from the bench's
+// slots.
+claim never uses Storage.set except [
+  shelf.keep,
+  shelf.remove,
+  shelf.set_aside,
+  bench.save,
+  bench.choose,
+  bench.want_advice,
+]
+
 // Remove always asks first.
 claim before shelf.remove(_) { dialog.confirm returned true }
 

@@ -20,6 +20,8 @@ const ending = ".end"
 const places_a_bowl = 32
 
 fn place_of(dab: Dab) -> u8 {
+  claim dab_at(result) == dab
+
   position = dab.bowl.spots().find(dab.spot) else panic("gold lies only on seams")
   u8(places_a_bowl * Int(dab.bowl) + position)
 }
@@ -46,8 +48,17 @@ fn unpack_rhythm(dusk: Int, tide: Int, frost: Int, tempo: Int) -> Rhythm? {
 }
 
 fn unpack_gold(places: [u8]) -> Gold? {
+  claim every gold: Gold {
+    if places == gold.dabs.map(place_of) { result == gold }
+  }
+
   var dabs = List<Dab>()
-  for place in places { dabs.push(try dab_at(place)) }
+  for at, place in places {
+    invariant dabs.size == at and every i in 0..at { dab_at(places[i]) == dabs[i] }
+
+    dabs.push(try dab_at(place))
+  }
+
   Gold.of(dabs)
 }
 
@@ -68,6 +79,8 @@ pub fn write(sent: Sent) -> Text {
 }
 
 pub fn read(fragment: Str) -> Sent? {
+  claim never panics
+
   code = try (try fragment.strip_prefix(opening)).strip_suffix(ending)
   unpack(try codec.from_base64_exact(code, codec.base64_url_safe))
 }
@@ -75,4 +88,27 @@ pub fn read(fragment: Str) -> Sent? {
 // Whether this began as a tuning's link, however little is left of it.
 pub fn is_for_a_tuning(fragment: Str) -> Bool {
   fragment.starts_with(opening) or (not fragment.is_empty() and opening.starts_with(fragment))
+}
+
+// A tuning comes back from its link dab for dab, with its rhythm and its name.
+pub proof fn reads_back(sent: Sent) {
+  claim read(write(sent)) == sent
+
+  unpacks(sent)
+}
+
+proof fn unpacks(sent: Sent) {
+  claim unpack(pack(sent)) == sent
+
+  bytes = pack(sent)
+  name_at = 5 + sent.tuning.gold.dabs.size
+  prove bytes[4] == sent.tuning.gold.dabs.size
+  prove bytes[5..name_at] == sent.tuning.gold.dabs.map(place_of)
+  prove bytes[name_at..] == sent.name.bytes
+  prove unpack_rhythm(bytes[0], bytes[1], bytes[2], bytes[3]) == sent.tuning.rhythm
+  prove unpack_gold(bytes[5..name_at]) == sent.tuning.gold
+}
+
+pub proof fn is_refused_if_cut_short(sent: Sent, piece: Str) {
+  claim if write(sent).starts_with(piece) and piece != write(sent) { read(piece) is none }
 }

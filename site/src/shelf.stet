@@ -39,6 +39,14 @@ fn read_contents() -> Contents {
 pub fn look_again() { @contents = read_contents() }
 
 pub fn keep(name: Str, tuning: Tuning) fails Refusal {
+  // It saves at most this one tuning, and only under a key that holds nothing.
+  claim Storage.set never called and Storage.set_if_unchanged.calls.size <= 1
+  claim before Storage.set_if_unchanged(_, _, was, text) {
+    was is none and last admit(tuning: tuning) returned admitted and json.spells(text, admitted)
+  }
+
+  claim if succeeds { Storage.set_if_unchanged returned true }
+
   // News of another tab's save takes a moment to arrive.
   look_again()
   kept = admit(@all.map(it => it.kept), name, tuning)
@@ -66,6 +74,16 @@ pub fn dismiss_unread_notice() {
 }
 
 pub fn set_aside(storage_key: Str) {
+  // What's erased can't be read, and has been copied.
+  claim before Storage.set(_, erased, _) {
+    erased == storage_key
+      and last Storage.get(key: storage_key) returned some(found)
+      and json.try_decode<Kept>(found) is none
+      and Storage.set_if_unchanged(value: found) returned true
+  }
+
+  claim before Storage.set_if_unchanged(_, _, was, _) { was is none }
+
   text = Storage.get(:local, storage_key) else return
   if json.try_decode<Kept>(text) is not none { return }
   if Storage.set_if_unchanged(:local, "shelf.unread/{page.uuid()}", none, text) {
