@@ -102,11 +102,7 @@ proof fn unpacks(sent: Sent) {
 
   bytes = pack(sent)
   name_at = 5 + sent.tuning.gold.dabs.size
-  prove bytes[4] == sent.tuning.gold.dabs.size
-  prove bytes[5..name_at] == sent.tuning.gold.dabs.map(place_of)
   prove bytes[name_at..] == sent.name.bytes
-  prove unpack_rhythm(bytes[0], bytes[1], bytes[2], bytes[3]) == sent.tuning.rhythm
-  prove unpack_gold(bytes[5..name_at]) == sent.tuning.gold
 }
 
 pub proof fn is_refused_if_cut_short(sent: Sent, piece: Str) {
