@@ -3,6 +3,7 @@ import widgets/dialog
 import widgets/toasts
 import ./bench
 import ./cards { Card, Figures, KeepForm }
+import ./double_press
 import ./links { Sent }
 import ./offer
 import ./player
@@ -15,7 +16,13 @@ pub view Cabinet(on.close) {
   // A tab that was frozen may have missed another's saves.
   task look { shelf.look_again() }
 
-  <dialog.Sheet side={:right} class="cabinet" aria-label="Shelf" on.close={on.close()}>
+  <dialog.Sheet
+    side={:right}
+    class="cabinet"
+    aria-label="Shelf"
+    on.pointerdown={double_press.note_press_on_dialog(event)}
+    on.close={on.close()}
+  >
     <header>
       <h2>"Shelf"</h2>
       <button class="small" on.click={on.close()}>"Close"</button>

@@ -4,12 +4,18 @@ import ./bench
 import ./bowls { Bowl }
 import ./chooser { PresetButtons }
 import ./composing { Flaw, Settings }
+import ./double_press
 import ./phone
 
 pub view Composer(on.close) {
   live title = if phone.is_in_use { "Rhythms" } else { "Your own rhythm" }
 
-  <dialog.Dialog class="composer" aria-label={@title} on.close={on.close()}>
+  <dialog.Dialog
+    class="composer"
+    aria-label={@title}
+    on.pointerdown={double_press.note_press_on_dialog(event)}
+    on.close={on.close()}
+  >
     <header>
       <h2>{@title}</h2>
       <button class="small" on.click={on.close()}>"Close"</button>

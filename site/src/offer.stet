@@ -4,6 +4,7 @@ import router
 import widgets/dialog
 import widgets/toasts
 import ./cards { Card, KeepForm }
+import ./double_press
 import ./links { Sent }
 import ./player
 import ./shelf
@@ -18,7 +19,12 @@ pub fn link_to(sent: Sent) -> Text { "{window.origin}/#{links.write(sent)}" }
 pub fn forget_link() { router.replace("/") }
 
 pub view Offer(sent: Sent, on.open_shelf) {
-  <dialog.AlertDialog class="offer" aria-label="A tuning for you" on.close={forget_link()}>
+  <dialog.AlertDialog
+    class="offer"
+    aria-label="A tuning for you"
+    on.pointerdown={double_press.note_press_on_dialog(event)}
+    on.close={forget_link()}
+  >
     <header>
       <h2>"A tuning for you"</h2>
       <button class="small" on.click={forget_link()}>"Decline"</button>

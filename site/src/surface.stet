@@ -3,6 +3,7 @@ import widgets/toasts
 import ./bench
 import ./bowls { Bowl }
 import ./captions { aim_in_words, sound_in_words }
+import ./double_press
 import ./gesture { Aim, Circling, Picture, Stroke }
 import ./gilding { Gilding }
 import ./gold { Dab, Move, Tool }
@@ -78,6 +79,7 @@ pub view Surface(bowl: Bowl) {
 
   fn press(event: PointerEvent) {
     if @drag is not none and event.id != @pointer { return }
+    if double_press.was_meant_for_a_dialog(event) { return }
     tool = tool_for(event, bench.tool) else return
     end_drag()
     @pointer = event.id
