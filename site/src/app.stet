@@ -109,7 +109,7 @@ view Page() {
         if phone.is_in_use {
           <div class="openers">
             <button class="small" on.click={@shows_composer = true}>"Rhythms"</button>
-            <button class="small" on.click={@shows_shelf = true}>"Shelf"</button>
+            <button class="small open-shelf" on.click={@shows_shelf = true}>"Shelf"</button>
           </div>
         }
       </Pot>

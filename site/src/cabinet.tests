@@ -1,5 +1,7 @@
+import random
 import test_tabs { BrowserTab, css, open_tab }
-import ./gold { Gold }
+import ./bowls { Bowl }
+import ./gold { Dab, Gold, Move }
 import ./helpers {
   captions, compose, heaped_on_dusk, keep_as, keep_gold, names, open_with_seven, outer_spot, pot,
   press, rates, second_spot, seven, shelve, targets, third_spot,
@@ -116,4 +118,92 @@ test "Bring back ends a stroke, and is a step by itself" {
   expect pot(tab) == 77
   tab.click("Undo")
   expect pot(tab) == 85 and ratio(tab) == "2 : 3 : 4"
+}
+
+// A plain model of the work and the shelf that two tabs share. Each tab has its own steps to undo,
+// and each of those has the rhythm that it brought back, if any.
+data Shared {
+  now: Tuning,
+  shelf: List<(Text, Tuning)> = [],
+  steps: List<List<(Tuning, Rhythm?)>> = [[], []],
+}
+
+fn heaps(tuning: Tuning) -> List<(Int, Int, Int)> {
+  tuning.gold.dabs.map(dab => (Int(dab.bowl), Int(dab.spot.bearing), Int(dab.spot.reach))).sorted()
+}
+
+fn Shared.shows(self, tuning: Tuning) -> Bool {
+  heaps(tuning) == heaps(@now) and tuning.rhythm == @now.rhythm
+}
+
+fn Shared.become(edit self, who: Int, take next: Tuning) {
+  if heaps(next) != heaps(@now) { @steps[1 - who].clear() }
+  @now = next
+}
+
+fn Shared.change(edit self, who: Int, take next: Tuning, brought: Rhythm? = none) {
+  if @shows(next) { return }
+  @steps[who].push((@now, brought))
+  @become(who, next)
+}
+
+fn Shared.undo(edit self, who: Int) {
+  (before, brought) = @steps[who].pop() else return
+  @become(
+    who,
+    if brought == @now.rhythm { before } else { Tuning { ..before, rhythm: @now.rhythm } },
+  )
+}
+
+test "two tabs that keep, remove, bring back, paint, choose and undo agree with a plain model" {
+  set_time_limit(180s)
+  var dice = random.new(each(1, 2, 3))
+  var model = Shared { now: Tuning { gold: Gold.as_mended(), rhythm: Preset.lilt.rhythm() } }
+  tabs = [open_tab("/"), open_tab("/")]
+  var who = 0
+  for _ in 0..40 {
+    if dice.chance(0.25) { who = 1 - who }
+    (tab, name) = (tabs[who], ["a", "A", "b", "B", "c", "d"][dice.below(6)])
+    match (dice.below(10), model.shelf.find_where(it => it.0.lower_ascii() == name.lower_ascii())) {
+      (0 | 1, _) => {
+        tab.focus("Play all three")
+        for key in ["right", "enter"] { tab.press_in(helpers.dusk, key) }
+        move = Move { tool: :brush, dab: Dab { bowl: :dusk, spot: Bowl.dusk.spots()[0] } }
+        model.change(who, Tuning { ..model.now, gold: model.now.gold.after(move) })
+      }
+      (2, _) => {
+        preset = Preset.all[dice.below(3)]
+        tab.click(css(".rhythms button", showing: preset.title))
+        model.now.rhythm = preset.rhythm()
+      }
+      (3 | 4, _) => {
+        tab.press("ctrl+z")
+        model.undo(who)
+      }
+      (5, some(at)) => {
+        for step in ["Shelf", "Remove {model.shelf.remove(at).0}", "Remove", "Close"] {
+          tab.click(step)
+        }
+      }
+      (6..=8, some(at)) => {
+        (kept_as, tuning) = copy model.shelf[at]
+        bring_back(tab, kept_as)
+        model.change(who, tuning, brought: tuning.rhythm)
+      }
+      (_, taken) => {
+        keep_as(tab, name)
+        if taken is none { model.shelf.insert(0, (name, model.now)) }
+      }
+    }
+
+    watcher = dice.below(2)
+    seen = tabs[watcher]
+    expect pot(seen) == model.now.gold.pot and ratio(seen) == model.now.rhythm.ratio()
+    expect seen.is_enabled("Undo") == (model.steps[watcher].size > 0)
+    seen.click("Shelf")
+    expect seen.texts(css(".tuning h3")) == model.shelf.map(it => it.0)
+    expect seen.texts(css(".marked h3"))
+      == model.shelf.filter(it => model.shows(it.1)).map(it => it.0)
+    seen.click("Close")
+  }
 }

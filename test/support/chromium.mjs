@@ -81,6 +81,13 @@ class Page {
     await until("the page has loaded", () => this.run(() => document.readyState === "complete"));
   }
 
+  // Opens another tab of the same browser, at the site or at a link to it.
+  async openTab(url = this.url) {
+    const tab = await attachTab(this.browser, url);
+    await tab.load();
+    return tab;
+  }
+
   // Calls a function in the page. It can't see this script's variables, only its arguments.
   async run(code, ...args) {
     const { result, exceptionDetails } = await this.send("Runtime.evaluate", {
@@ -142,17 +149,21 @@ class Page {
   }
 }
 
+async function attachTab(browser, url) {
+  const { targetId } = await browser.send("Target.createTarget", { url: "about:blank" });
+  const { sessionId } = await browser.send("Target.attachToTarget", { targetId, flatten: true });
+  const page = new Page(browser, sessionId, url);
+  await page.send("Page.enable");
+  return page;
+}
+
 // Gives `steps` a first visit to the page. The script `prepare` runs there before the page's own.
 export async function visit(prepare, steps) {
   const profile = await mkdtemp(join(tmpdir(), "bowls-"));
   const server = await serveSite();
   const browser = startChromium(profile);
   try {
-    const { targetId } = await browser.send("Target.createTarget", { url: "about:blank" });
-    const { sessionId } = await browser.send("Target.attachToTarget", { targetId, flatten: true });
-    const url = `http://127.0.0.1:${server.address().port}/`;
-    const page = new Page(browser, sessionId, url);
-    await page.send("Page.enable");
+    const page = await attachTab(browser, `http://127.0.0.1:${server.address().port}/`);
     await page.send("Page.addScriptToEvaluateOnNewDocument", { source: prepare });
     await page.load();
     await steps(page);
