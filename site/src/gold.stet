@@ -65,6 +65,13 @@ pub fn Gold.lies_as(self, other: Gold) -> Bool {
   (@dabs + other.dabs).all(dab => @heap(dab) == other.heap(dab))
 }
 
+// The same, for the spots of just one bowl.
+pub fn Gold.lies_as_on(self, bowl: Bowl, other: Gold) -> Bool {
+  claim result == every dab: Dab { dab.bowl != bowl or @heap(dab) == other.heap(dab) }
+
+  (@dabs + other.dabs).all(dab => dab.bowl != bowl or @heap(dab) == other.heap(dab))
+}
+
 // The spot of each dab that's on a bowl.
 pub fn Gold.on(self, bowl: Bowl) -> List<Spot> {
   @dabs.filter(dab => dab.bowl == bowl).map(dab => dab.spot)
@@ -150,5 +157,35 @@ pub fn Gold.scrape_bare(edit self, bowl: Bowl) {
   claim @rate(bowl) == 0
 
   @dabs.retain(dab => dab.bowl != bowl)
+  @pot = all_dabs - @dabs.size
+}
+
+// How many more dabs the pot would need, to give a bowl the gold that `source` has on it.
+pub fn Gold.shortfall(self, bowl: Bowl, source: Gold) -> Int {
+  spec needed = @dabs.count(dab => dab.bowl != bowl) + source.dabs.count(dab => dab.bowl == bowl)
+  claim result == if needed > 108 { needed - 108 } else { 0 }
+
+  max(source.on(bowl).size - @on(bowl).size - @pot, 0)
+}
+
+// Gives a bowl the gold that `source` has on it, unless there isn't enough. Gold that already lies
+// that way is left alone, so that it isn't taken for a change.
+pub fn Gold.copy_bowl(edit self, bowl: Bowl, source: Gold) {
+  spec is_enough = (old self).shortfall(bowl, source) == 0
+  claim if is_enough {
+    every dab: Dab { dab.bowl != bowl or @heap(dab) == source.heap(dab) }
+  }
+
+  claim if not is_enough or (old self).lies_as_on(bowl, source) { identical(self, old self) }
+
+  // However short of gold it is, no other bowl gains or loses a dab.
+  claim every dab: Dab { dab.bowl == bowl or @heap(dab) == (old self).heap(dab) }
+
+  if @lies_as_on(bowl, source) or @shortfall(bowl, source) > 0 { return }
+
+  // The mender's dabs go bowl by bowl too, so Start over knows them when they've come back.
+  @dabs = @dabs.filter(dab => Int(dab.bowl) < Int(bowl))
+    + source.dabs.filter(dab => dab.bowl == bowl)
+    + @dabs.filter(dab => Int(dab.bowl) > Int(bowl))
   @pot = all_dabs - @dabs.size
 }

@@ -1,4 +1,5 @@
 import json
+import ./helpers { heaped_on }
 
 const rim_of_dusk = Dab { bowl: :dusk, spot: Spot { bearing: 305, reach: 86 } }
 const paint_rim = Move { tool: :brush, dab: rim_of_dusk }
@@ -33,4 +34,37 @@ test "saved gold reads back, unless it has been tampered with" {
   expect json.try_decode<Gold>(saved) == gold
   expect json.try_decode<Gold>(saved.replace("107", "108")) is none
   expect json.try_decode<Gold>(saved.replace("305", "306")) is none
+}
+
+fn with_bowl(gold: Gold, bowl: Bowl, source: Gold) -> Gold {
+  var changed = copy gold
+  changed.copy_bowl(bowl, source)
+  changed
+}
+
+test "a bowl is copied even if it's bare, and the mender's gold comes back just as it was" {
+  bowl = each(Bowl.all)
+  bared = with_bowl(Gold.as_mended(), bowl, Gold())
+  expect bared.on(bowl).is_empty() and bared.pot == [93, 93, 94][Int(bowl)]
+  expect Bowl.all.filter(it => not bared.lies_as_on(it, Gold.as_mended())) == [bowl]
+  expect with_bowl(bared, bowl, Gold.as_mended()) == Gold.as_mended()
+}
+
+// Tide and Frost start with 15 dabs, which leaves 93 for Dusk.
+test "a bowl is copied if that takes the last dab, but not if it takes one more" {
+  mended = Gold.as_mended()
+  expect [0, 93, 94, 108].map(dabs => mended.shortfall(:dusk, heaped_on(:dusk, dabs)))
+    == [0, 0, 1, 15]
+  filled = with_bowl(mended, :dusk, heaped_on(:dusk, 93))
+  expect filled.pot == 0 and filled.heap(rim_of_dusk) == 93
+  expect with_bowl(mended, :dusk, heaped_on(:dusk, 94)) == mended
+}
+
+test "a bowl that was painted in another order lies the same way, and is left alone" {
+  paint_next = Move { tool: :brush, dab: Dab { bowl: :dusk, spot: Bowl.dusk.spots()[1] } }
+  ours = heaped_on(:tide, 1).after(paint_rim).after(paint_next)
+  theirs = Gold().after(paint_next).after(paint_rim)
+  expect Bowl.all.map(bowl => ours.lies_as_on(bowl, theirs)) == [true, false, true]
+  expect with_bowl(ours, :dusk, theirs) == ours
+  expect not ours.lies_as_on(:dusk, theirs.after(paint_rim))
 }
