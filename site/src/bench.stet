@@ -61,6 +61,20 @@ fn Work.bring_back(edit self, tuning: Tuning) {
   @rhythm = tuning.rhythm
 }
 
+fn Work.bring_back_bowl(edit self, bowl: Bowl, tuning: Tuning) {
+  // The bowl has the tuning's gold, dab for dab, or else there's too little and nothing changes.
+  claim if (old @gold).shortfall(bowl, tuning.gold) == 0 {
+    every dab: Dab { dab.bowl != bowl or @gold.heap(dab) == tuning.gold.heap(dab) }
+  } else {
+    identical(self, old self)
+  }
+
+  claim @rhythm == old @rhythm
+  claim every dab: Dab { dab.bowl == bowl or @gold.heap(dab) == (old @gold).heap(dab) }
+
+  @gold.copy_bowl(bowl, tuning.gold)
+}
+
 // What Undo goes back to. Only Bring back changes the rhythm in a step, and `brought` is its
 // rhythm.
 data Step { before: Tuning, brought: Rhythm? = none }
@@ -138,7 +152,7 @@ fn look_for_news() {
   if @saved.is_unreadable and not was_unreadable { @has_unread_notice = true }
 }
 
-fn latest_tuning() -> Tuning {
+pub fn latest_tuning() -> Tuning {
   look_for_news()
   @tuning
 }
@@ -170,6 +184,10 @@ pub fn end_stroke(bowl: Bowl) {
   if @strokes.is_empty() { @is_mid_step = false }
 }
 
+fn end_all_strokes() {
+  for bowl in Bowl.all { end_stroke(bowl) }
+}
+
 // Returns false if there's no dab to paint with or to scrape off.
 pub fn make(move: Move) -> Bool { change_gold(it => it.gold.make(move)) }
 
@@ -181,16 +199,22 @@ pub fn start_over() { change_gold(it => it.gold = Gold.as_mended()) }
 
 // This is always a step by itself, so it ends any stroke that's under way.
 pub fn bring_back(tuning: Tuning) {
-  for bowl in Bowl.all { end_stroke(bowl) }
+  end_all_strokes()
   before = latest_tuning()
   save(it => it.bring_back(tuning))
   if @tuning != before { @history.record(Step { before, brought: tuning.rhythm }) }
+}
+
+// This is a step by itself too. Returns false if it moved no gold.
+pub fn bring_back_bowl(bowl: Bowl, tuning: Tuning) -> Bool {
+  end_all_strokes()
+  change_gold(it => it.bring_back_bowl(bowl, tuning))
 }
 
 // This ends any stroke that's under way, or the rest of it would be a step of its own.
 pub fn undo_last() {
   var step = Step { before: latest_tuning() }
   if not @history.undo(edit step) { return }
-  for bowl in Bowl.all { end_stroke(bowl) }
+  end_all_strokes()
   save(it => it.take_back(step))
 }

@@ -5,3 +5,7 @@ small, .tally { margin: 0; font-size: 0.85rem; color: var(--muted-foreground); }
 ul { display: grid; grid-template-columns: minmax(0, 1fr); gap: 0.6rem; margin: 0; padding: 0; list-style: none; outline: none; }
 li { margin: 0; }
 .row { --gap: 0.35rem; }
+
+.bowls { display: grid; grid-template-columns: repeat(3, 1fr); gap: 0.25rem 0.35rem; }
+.bowls small { grid-column: 1 / -1; }
+.bowls button { color: var(--tint); }

@@ -2,13 +2,14 @@
 import widgets/dialog
 import widgets/toasts
 import ./bench
+import ./bowls { Bowl }
 import ./cards { Card, Figures, KeepForm }
 import ./double_press
 import ./links { Sent }
 import ./offer
 import ./player
 import ./shelf { Shelved }
-import ./tunings { shelf_size }
+import ./tunings { Tuning, shelf_size }
 
 pub view Cabinet(on.close) {
   var last_linked = ""
@@ -100,6 +101,34 @@ view Row(shelved: Shelved, edit last_linked: Text) {
           }
         </small>
       }
+      <div class="bowls">
+        <small>"Or bring back just one bowl"</small>
+        for bowl in Bowl.all {
+          <BowlButton bowl={bowl} name={@name} tuning={@tuning}/>
+        }
+      </div>
     </Card>
   </li>
+}
+
+view BowlButton(bowl: Bowl, name: Str, tuning: Tuning) {
+  fn bring_back() {
+    player.bring_back_bowl(bowl, tuning)
+    missing = bench.gold.shortfall(bowl, tuning.gold)
+    if missing > 0 {
+      dabs = missing.with_noun("dab", "dabs")
+      toasts.show(
+        "There isn't enough gold for that {bowl.title}. Scrape {dabs} off the other two bowls first.",
+        kind: :warning,
+      )
+    }
+  }
+
+  <button
+    class="small {bowl.name}"
+    aria-label="Bring back {name}'s {bowl.title}"
+    on.click={bring_back()}
+  >
+    {bowl.title}
+  </button>
 }

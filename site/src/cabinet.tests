@@ -1,10 +1,12 @@
+import json
 import random
-import test_tabs { BrowserTab, css, open_tab }
+import test_tabs { BrowserTab, css, open_tab, wait }
+import ./advice { advise }
 import ./bowls { Bowl }
 import ./gold { Dab, Gold, Move }
 import ./helpers {
-  captions, compose, heaped_on_dusk, keep_as, keep_gold, names, open_with_seven, outer_spot, pot,
-  press, rates, second_spot, seven, shelve, targets, third_spot,
+  captions, compose, heaped_on_dusk, keep_as, keep_gold, names, only_caption_is, open_with_seven,
+  outer_spot, pot, press, rates, second_spot, seven, shelve, targets, third_spot, tuned_to,
 }
 import ./rhythms { Preset, Rhythm }
 import ./tunings { Tuning }
@@ -65,7 +67,7 @@ test "a tuning that's in time earns the seal that's due, and one that isn't make
   tab = open_tab("/")
   rhythm = Rhythm { dusk: 4, tide: 6, frost: 8, tempo: 12 }
   shelve(tab, "Rough", 1, tuning: Tuning { gold: Gold(), rhythm })
-  shelve(tab, "Fine", 2, tuning: helpers.tuned_to(rhythm))
+  shelve(tab, "Fine", 2, tuning: tuned_to(rhythm))
   bring_back(tab, "Rough")
   expect pot(tab) == 108 and captions(tab).is_empty() and tab.count(css("button.found")) == 0
   bring_back(tab, "Fine")
@@ -109,15 +111,167 @@ test "Undo goes back to what another tab had just saved, and never past it" {
 }
 
 test "Bring back ends a stroke, and is a step by itself" {
+  (button, dabs) = each(("Bring back Seven", 77), ("Bring back Seven's Tide", 81))
   tab = open_tab("/")
   shelve(tab, "Seven", 1)
   tab.finger_down(helpers.dusk, outer_spot.0, outer_spot.1)
-  for step in ["Shelf", "Bring back Seven", "Close"] { tab.press_in(step, "enter") }
+  for step in ["Shelf", button, "Close"] { tab.press_in(step, "enter") }
   tab.finger_move(helpers.dusk, third_spot.0, third_spot.1)
   tab.finger_up()
-  expect pot(tab) == 77
+  expect pot(tab) == dabs
   tab.click("Undo")
   expect pot(tab) == 85 and ratio(tab) == "2 : 3 : 4"
+}
+
+fn open_with_seven_shelved() -> BrowserTab {
+  tab = open_tab("/")
+  shelve(tab, "Seven", 1)
+  tab
+}
+
+fn bowl_button(name: Str, bowl: Bowl) -> Text {
+  css("button[aria-label^=\"Bring back {name}'s {bowl.title}\"]")
+}
+
+fn bring_back_bowl(tab: BrowserTab, name: Str, bowl: Bowl) {
+  for step in ["Shelf", bowl_button(name, bowl), "Close"] { tab.click(step) }
+}
+
+fn hush(tab: BrowserTab) {
+  tab.set_frame_rate(4)
+  tab.click("Hush")
+  wait(1s)
+}
+
+test "one bowl comes back alone, with a tap, and the shelf stays as it is" {
+  tab = open_with_seven_shelved()
+  kept = tab.stored(:local, "shelf/1")
+  for step in ["Shelf", "Bring back Seven's Tide"] { tab.click(step) }
+  expect tab.texts(css(".present .rates")) == ["Dusk 37.2 Tide 60.2 Frost 21.0"]
+  tab.click("Close")
+  expect only_caption_is(tab, :tide, "Two pitches, beating")
+  for _ in 0..2 {
+    expect rates(tab) == ["37.2", "60.2", "21.0"] and pot(tab) == 82 and ratio(tab) == "2 : 3 : 4"
+    expect tab.texts(css(".tide .advice")) == ["Paint the suggested dab → 72.2"]
+    tab.reload()
+    expect captions(tab).is_empty() and tab.stored(:local, "shelf/1") == kept
+  }
+}
+
+test "each bowl that comes back is a step of Undo, and all three don't make the whole tuning" {
+  tab = open_with_seven_shelved()
+  for (bowl, dabs) in [(Bowl.tide, 82), (:dusk, 83), (:frost, 77)] {
+    bring_back_bowl(tab, "Seven", bowl)
+    expect pot(tab) == dabs
+  }
+
+  expect rates(tab) == ["36.1", "60.2", "84.0"] and marked(tab).is_empty()
+  for dabs in [83, 82, 86] {
+    tab.click("Undo")
+    expect pot(tab) == dabs
+  }
+}
+
+test "a bowl that already lies that way makes no sound, and leaves nothing to undo" {
+  tab = open_with_seven_shelved()
+  bring_back_bowl(tab, "Seven", :tide)
+  hush(tab)
+  bring_back_bowl(tab, "Seven", :tide)
+  expect captions(tab).is_empty()
+  tab.click("Undo")
+  expect is_as_mended(tab) and tab.is_disabled("Undo")
+}
+
+test "undoing one bowl leaves a rhythm that was chosen since, even if it's the tuning's" {
+  tab = open_with_seven_shelved()
+  bring_back_bowl(tab, "Seven", :tide)
+  is_rain = each(true, false)
+  if is_rain { tab.click("Rain, 4 : 5 : 6") } else { compose(tab, "3", "5", "7", "12") }
+  tab.click("Undo")
+  expect is_as_mended(tab) and ratio(tab) == if is_rain { "4 : 5 : 6" } else { "3 : 5 : 7" }
+}
+
+// Frost is 90.147 by the textbook formula, but 90.1503 by the page's table, so it shows 90.2.
+test "a bowl that brings all three into time sets them singing, and earns the seal" {
+  set_time_limit(120s)
+  tab = open_with_seven_shelved()
+  tab.click("Steps, 1 : 2 : 3")
+  for button in [css(".dusk .advice button"), css(".frost .advice button")] {
+    while tab.count(button) > 0 { tab.click(button) }
+  }
+
+  expect rates(tab) == ["30.0", "18.0", "90.2"] and pot(tab) == 81
+  bring_back_bowl(tab, "Seven", :tide)
+  expect rates(tab) == ["30.0", "60.2", "90.2"] and pot(tab) == 77
+  expect captions(tab) == ["Singing", "Singing", "Singing"]
+  expect tab.texts(css("button.found small")) == ["Steps"]
+}
+
+test "the bowls sing only if they weren't in time already, going by another tab's latest gold" {
+  tab = open_with_seven()
+  shelve(tab, "Five dabs", 1, tuning: Tuning { ..seven(), gold: helpers.heaped_on(:tide, 5) })
+  is_put_out = each(true, false)
+  if is_put_out {
+    var gold = seven().gold
+    gold.scrape_bare(:tide)
+    work = tab.stored(:local, "work") else panic("the work has been saved")
+    changed = work.replace(json.encode(seven().gold), json.encode(gold))
+    tab.store(:local, "work", changed, is_heard: false)
+  }
+
+  bring_back_bowl(tab, "Five dabs", :tide)
+  expect rates(tab) == ["36.1", "60.0", "84.0"] and tab.count(css(".in-time")) == 3
+  if is_put_out {
+    expect captions(tab) == ["Singing", "Singing", "Singing"]
+  } else {
+    expect only_caption_is(tab, :tide, "Two pitches, beating")
+  }
+}
+
+test "a bowl that's being rubbed sings on when it comes back bare" {
+  tab = open_tab("/")
+  tab.click("Scrape Frost bare")
+  keep_as(tab, "Quiet")
+  for step in ["Undo", "Rub Frost"] { tab.click(step) }
+  bring_back_bowl(tab, "Quiet", :frost)
+  expect rates(tab) == ["37.2", "18.0", "0.0"] and pot(tab) == 94
+  expect only_caption_is(tab, :frost, "An even bowl: no pulse anywhere")
+  expect tab.attribute("Rub Frost", "aria-pressed") == "true"
+}
+
+test "a bowl comes back beside what another tab has just painted, and Undo keeps that" {
+  tab = open_with_seven_shelved()
+  suggested = advise(Gold.as_mended(), :dusk, 480)
+  :make(move) = suggested else panic("Dusk has a suggestion")
+  keep_gold(tab, Gold.as_mended().after(move), is_heard: false)
+  bring_back_bowl(tab, "Seven", :tide)
+  expect rates(tab) == ["48.1", "60.2", "21.0"] and pot(tab) == 81
+  tab.click("Undo")
+  expect rates(tab) == ["48.1", "18.0", "21.0"] and pot(tab) == 85
+}
+
+test "a bowl is refused if there's too little gold, until as much as the page asks is scraped off" {
+  tab = open_tab("/")
+  shelve(tab, "Heap", 1, tuning: Tuning { ..seven(), gold: heaped_on_dusk(101) })
+  bring_back_bowl(tab, "Heap", :dusk)
+  expect tab.is_visible(
+    "There isn't enough gold for that Dusk. Scrape 8 dabs off the other two bowls first."
+  )
+  expect is_as_mended(tab) and captions(tab).is_empty() and tab.is_disabled("Undo")
+  tab.click("Scrape Frost bare")
+  bring_back_bowl(tab, "Heap", :dusk)
+  expect rates(tab) == ["1212.0", "18.0", "0.0"] and pot(tab) == 0
+  expect tab.count(css("[data-kind=warning]")) == 1
+}
+
+test "a bowl is refused if another tab has only just used the gold" {
+  tab = open_with_seven_shelved()
+  keep_gold(tab, heaped_on_dusk(98), is_heard: false)
+  bring_back_bowl(tab, "Seven", :tide)
+  expect tab.is_visible(
+    "There isn't enough gold for that Tide. Scrape 1 dab off the other two bowls first."
+  )
+  expect rates(tab) == ["1176.0", "0.0", "0.0"] and pot(tab) == 10 and tab.is_disabled("Undo")
 }
 
 // A plain model of the work and the shelf that two tabs share. Each tab has its own steps to undo,

@@ -70,6 +70,17 @@ test "an offer can be kept, under another name if its own is taken" {
   expect rates(tab) == ["36.1", "60.2", "84.0"]
 }
 
+test "one bowl can be brought back from an offer that was kept, but not from the offer itself" {
+  tab = open_tab(link_to_seven())
+  expect tab.count(css(".offer .tuning")) == 1 and tab.count(css(".tuning button")) == 0
+  for step in ["Keep", "Shelf"] { tab.click(step) }
+  expect tab.texts(css(".tuning .figures"))
+    == ["3 : 5 : 7 at 12 In time Dusk 36.1 Tide 60.2 Frost 84.0"]
+  expect targets(tab) == ["48", "72", "96"]
+  for step in ["Bring back Seven's Frost", "Close"] { tab.click(step) }
+  expect rates(tab) == ["37.2", "18.0", "84.0"] and pot(tab) == 80
+}
+
 test "an offer waits while room is made on a full shelf" {
   tab = open_tab(link_to_seven())
   for number in 1..=12 { shelve(tab, "N{number}", number) }

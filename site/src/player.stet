@@ -107,24 +107,32 @@ pub action rub_briefly(bowl: Bowl, strength: F64) {
   lift_stick(bowl)
 }
 
-// Paints or scrapes a dab, and taps the bowl so that its new pulse is heard. The dab that completes
-// a rhythm sets all three singing. Returns false if the move can't be made.
+// Taps a bowl so that its new pulse is heard. Gold that completes a rhythm sets all three singing.
+fn sound_new_gold(bowl: Bowl, was_in_rhythm: Bool) {
+  if bench.is_in_rhythm and not was_in_rhythm {
+    play_together()
+  } else if not is_rubbed(bowl) {
+    sound(bowl, :strike(light_tap, both_alike))
+  }
+}
+
+// Paints or scrapes a dab. Returns false if the move can't be made.
 pub fn gild(move: Move, is_suggested: Bool = false) -> ignorable Bool {
   was_in_rhythm = copy bench.is_in_rhythm
   is_made = if is_suggested { bench.follow(move) } else { bench.make(move) }
   if not is_made { return false }
-  if bench.is_in_rhythm and not was_in_rhythm {
-    play_together()
-  } else if not is_rubbed(move.dab.bowl) {
-    sound(move.dab.bowl, :strike(light_tap, both_alike))
-  }
-
+  sound_new_gold(move.dab.bowl, was_in_rhythm)
   true
 }
 
 pub fn bring_back(tuning: Tuning) {
   bench.bring_back(tuning)
   if bench.is_in_rhythm { play_together() }
+}
+
+pub fn bring_back_bowl(bowl: Bowl, tuning: Tuning) {
+  was_in_rhythm = bench.latest_tuning().is_in_time()
+  if bench.bring_back_bowl(bowl, tuning) { sound_new_gold(bowl, was_in_rhythm) }
 }
 
 // The strike starts their pulses together, and the rubbing keeps them going.
