@@ -6,6 +6,7 @@ ul { display: grid; grid-template-columns: minmax(0, 1fr); gap: 0.6rem; margin: 
 li { margin: 0; }
 .row { --gap: 0.35rem; }
 
-.bowls { display: grid; grid-template-columns: repeat(3, 1fr); gap: 0.25rem 0.35rem; }
+.bowls { display: grid; grid-template-columns: repeat(3, minmax(0, 1fr)); gap: 0.25rem 0.35rem; }
 .bowls small { grid-column: 1 / -1; }
-.bowls button { color: var(--tint); }
+.bowls button { gap: 0.25rem; padding-inline: 0.25rem; border: 1px solid transparent; color: var(--tint); }
+.bowls .ticked { border-color: var(--tint); }

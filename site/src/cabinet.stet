@@ -1,4 +1,5 @@
 // The sheet that shows the shelf.
+import icons { Icon }
 import widgets/dialog
 import widgets/toasts
 import ./bench
@@ -102,7 +103,7 @@ view Row(shelved: Shelved, edit last_linked: Text) {
         </small>
       }
       <div class="bowls">
-        <small>"Or bring back just one bowl"</small>
+        <small>"Bring back just one bowl"</small>
         for bowl in Bowl.all {
           <BowlButton bowl={bowl} name={@name} tuning={@tuning}/>
         }
@@ -112,6 +113,8 @@ view Row(shelved: Shelved, edit last_linked: Text) {
 }
 
 view BowlButton(bowl: Bowl, name: Str, tuning: Tuning) {
+  live is_ticked = tuning.gold.lies_as_on(bowl, bench.gold)
+
   fn bring_back() {
     player.bring_back_bowl(bowl, tuning)
     missing = bench.gold.shortfall(bowl, tuning.gold)
@@ -126,9 +129,11 @@ view BowlButton(bowl: Bowl, name: Str, tuning: Tuning) {
 
   <button
     class="small {bowl.name}"
-    aria-label="Bring back {name}'s {bowl.title}"
+    class.ticked={@is_ticked}
+    aria-label="Bring back {name}'s {bowl.title}{if @is_ticked { ", on the bowl now" } else { "" }}"
     on.click={bring_back()}
   >
+    if @is_ticked { <Icon name={icons.check}/> }
     {bowl.title}
   </button>
 }

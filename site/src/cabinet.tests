@@ -137,6 +137,13 @@ fn bring_back_bowl(tab: BrowserTab, name: Str, bowl: Bowl) {
   for step in ["Shelf", bowl_button(name, bowl), "Close"] { tab.click(step) }
 }
 
+fn ticked(tab: BrowserTab) -> List<Text> {
+  tab.click("Shelf")
+  shown = tab.texts(css(".ticked"))
+  tab.click("Close")
+  shown
+}
+
 fn hush(tab: BrowserTab) {
   tab.set_frame_rate(4)
   tab.click("Hush")
@@ -153,6 +160,7 @@ test "one bowl comes back alone, with a tap, and the shelf stays as it is" {
   for _ in 0..2 {
     expect rates(tab) == ["37.2", "60.2", "21.0"] and pot(tab) == 82 and ratio(tab) == "2 : 3 : 4"
     expect tab.texts(css(".tide .advice")) == ["Paint the suggested dab → 72.2"]
+    expect ticked(tab) == ["Tide"]
     tab.reload()
     expect captions(tab).is_empty() and tab.stored(:local, "shelf/1") == kept
   }
@@ -166,6 +174,7 @@ test "each bowl that comes back is a step of Undo, and all three don't make the 
   }
 
   expect rates(tab) == ["36.1", "60.2", "84.0"] and marked(tab).is_empty()
+  expect ticked(tab) == ["Dusk", "Tide", "Frost"]
   for dabs in [83, 82, 86] {
     tab.click("Undo")
     expect pot(tab) == dabs
@@ -272,6 +281,34 @@ test "a bowl is refused if another tab has only just used the gold" {
     "There isn't enough gold for that Tide. Scrape 1 dab off the other two bowls first."
   )
   expect rates(tab) == ["1176.0", "0.0", "0.0"] and pot(tab) == 10 and tab.is_disabled("Undo")
+}
+
+test "a bowl is ticked for its gold and not its rate, and the ticks follow another tab" {
+  tab = open_tab("/")
+  shelve(tab, "Heap", 1, tuning: Tuning { ..seven(), gold: heaped_on_dusk(1) })
+  tab.click("Shelf")
+  expect tab.count(css(".ticked")) == 0
+  far_rim = Dab { bowl: :dusk, spot: Bowl.dusk.spots()[12] }
+  keep_gold(tab, Gold().after(Move { tool: :brush, dab: far_rim }))
+  expect tab.texts(css(".rates")) == List.filled(2, Text("Dusk 12.0 Tide 0.0 Frost 0.0"))
+  expect tab.texts(css(".ticked:has(svg)")) == ["Tide", "Frost"]
+  expect Bowl.all.map(bowl => tab.name_of(bowl_button("Heap", bowl))) == [
+    "Bring back Heap's Dusk",
+    "Bring back Heap's Tide, on the bowl now",
+    "Bring back Heap's Frost, on the bowl now",
+  ]
+}
+
+test "the keyboard reaches each bowl's button, which keeps the focus when it's ticked" {
+  tab = open_with_seven_shelved()
+  tab.click("Shelf")
+  tab.focus("Remove Seven")
+  for (bowl, key) in [(Bowl.dusk, "enter"), (:tide, "space"), (:frost, "enter")] {
+    for pressed in ["tab", key] { tab.press(pressed) }
+    expect tab.is_focused("Bring back Seven's {bowl.title}, on the bowl now")
+  }
+
+  expect rates(tab) == ["36.1", "60.2", "84.0"]
 }
 
 // A plain model of the work and the shelf that two tabs share. Each tab has its own steps to undo,

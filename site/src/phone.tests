@@ -1,6 +1,6 @@
-import test_tabs { BoundingBox, BrowserTab, css, open_tab, role }
+import test_tabs { BoundingBox, BrowserTab, css, open_blank_tab, open_tab, role }
 import ./bowls { Bowl }
-import ./helpers { compose, heaped_on_dusk, keep_gold, shelve, targets }
+import ./helpers { compose, heaped_on_dusk, keep_gold, rates, shelve, targets }
 
 with test_tabs
 
@@ -46,6 +46,30 @@ test "on a phone, one tap shows the six rhythms, the settings or the shelf" {
   expect targets(tab) == ["80", "100", "120"] and tab.count(role(:dialog)) == 0
   tab.tap("Shelf")
   expect tab.count(css(".tuning")) == 1 and not tab.overflows_horizontally(role(:dialog))
+}
+
+// A touch screen has larger text and controls.
+fn open_with_touch(width: Int) -> BrowserTab {
+  tab = open_blank_tab()
+  tab.add_touch_screen()
+  tab.visit("/")
+  tab.resize(width, 844)
+  tab
+}
+
+fn button_sizes(tab: BrowserTab) -> List<(F64, F64)> {
+  tab.bounding_boxes(css(".tuning button")).map(box => (box.width.round(), box.height.round()))
+}
+
+test "a tap brings back one bowl, and its tick fits its button" {
+  set_time_limit(120s)
+  tab = open_with_touch(each(320, 390))
+  shelve(tab, "Seven", 1)
+  tab.tap("Shelf")
+  sizes = button_sizes(tab)
+  tab.tap("Bring back Seven's Frost")
+  expect rates(tab) == ["37.2", "18.0", "84.0"] and tab.texts(css(".ticked")) == ["Frost"]
+  expect button_sizes(tab) == sizes and not tab.overflows_horizontally(css("dialog, .ticked"))
 }
 
 test "a phone's ribbons are the same ones, each with its own bowl" {
