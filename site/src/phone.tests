@@ -57,6 +57,18 @@ fn open_with_touch(width: Int) -> BrowserTab {
   tab
 }
 
+test "the four fields of a rhythm line up, and so do their labels" {
+  set_time_limit(120s)
+  tab = open_with_touch(each(320, 360, 390, 430))
+  tab.tap("Rhythms")
+  for part in [css(".settings input"), css(".settings label")] {
+    tops = tab.bounding_boxes(part).map(box => box.y)
+    expect tops.size == 4 and tops.all(top => top.is_near(tops[0], 0.5))
+  }
+
+  expect not tab.overflows_horizontally(css("dialog, .settings label"))
+}
+
 fn button_sizes(tab: BrowserTab) -> List<(F64, F64)> {
   tab.bounding_boxes(css(".tuning button")).map(box => (box.width.round(), box.height.round()))
 }
