@@ -46,7 +46,7 @@ test "the explanation opens and closes" {
   tab = open_tab("/")
   tab.click("How it works")
   expect tab.has_text(role(:dialog), "An even bowl has one pitch.")
-  for topic in ["Ribbons.", "Your own rhythm.", "The shelf.", "Sending one."] {
+  for topic in ["Ribbons.", "Your own rhythm.", "The shelf.", "Just one bowl.", "Sending one."] {
     expect tab.texts(css(".help strong")).has(topic)
   }
 

@@ -81,6 +81,13 @@ pub view Help(on.close) {
       "Only Remove takes a tuning off the shelf, and it asks first."
     </p>
     <p>
+      <strong>"Just one bowl. "</strong>
+      "Press Dusk, Tide or Frost on a kept tuning to bring back that bowl's gold alone, even if it has none. "
+      "The other two bowls and the rhythm stay, and one Undo takes it back. "
+      "A tick shows each bowl whose gold lies as yours does now. "
+      "If the pot has too little, nothing changes, and you're told how many dabs to scrape off the other two."
+    </p>
+    <p>
       <strong>"Sending one. "</strong>
       "Copy link, on the shelf, gives a link that holds the whole tuning. "
       "Whoever opens it can put it on their bowls, keep it, or decline, and nothing changes until they choose."
