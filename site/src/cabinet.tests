@@ -327,6 +327,14 @@ fn Shared.shows(self, tuning: Tuning) -> Bool {
   heaps(tuning) == heaps(@now) and tuning.rhythm == @now.rhythm
 }
 
+fn heaps_on(tuning: Tuning, bowl: Bowl) -> List<(Int, Int, Int)> {
+  heaps(tuning).filter(it => it.0 == Int(bowl))
+}
+
+fn Shared.ticks(self, tuning: Tuning) -> List<Text> {
+  Bowl.all.filter(it => heaps_on(tuning, it) == heaps_on(@now, it)).map(it => Text(it.title))
+}
+
 fn Shared.become(edit self, who: Int, take next: Tuning) {
   if heaps(next) != heaps(@now) { @steps[1 - who].clear() }
   @now = next
@@ -338,6 +346,12 @@ fn Shared.change(edit self, who: Int, take next: Tuning, brought: Rhythm? = none
   @become(who, next)
 }
 
+fn Shared.bring_back_bowl(edit self, who: Int, bowl: Bowl, tuning: Tuning) {
+  others = @now.gold.dabs.filter(it => it.bowl != bowl)
+  gold = Gold.of(others + tuning.gold.dabs.filter(it => it.bowl == bowl)) else return
+  @change(who, Tuning { ..@now, gold })
+}
+
 fn Shared.undo(edit self, who: Int) {
   (before, brought) = @steps[who].pop() else return
   @become(
@@ -347,19 +361,20 @@ fn Shared.undo(edit self, who: Int) {
 }
 
 test "two tabs that keep, remove, bring back, paint, choose and undo agree with a plain model" {
-  set_time_limit(180s)
+  set_time_limit(720s)
   var dice = random.new(each(1, 2, 3))
   var model = Shared { now: Tuning { gold: Gold.as_mended(), rhythm: Preset.lilt.rhythm() } }
   tabs = [open_tab("/"), open_tab("/")]
   var who = 0
-  for _ in 0..40 {
+  for _ in 0..52 {
     if dice.chance(0.25) { who = 1 - who }
+    bowl = Bowl.all[dice.below(3)]
     (tab, name) = (tabs[who], ["a", "A", "b", "B", "c", "d"][dice.below(6)])
-    match (dice.below(10), model.shelf.find_where(it => it.0.lower_ascii() == name.lower_ascii())) {
+    match (dice.below(13), model.shelf.find_where(it => it.0.lower_ascii() == name.lower_ascii())) {
       (0 | 1, _) => {
         tab.focus("Play all three")
-        for key in ["right", "enter"] { tab.press_in(helpers.dusk, key) }
-        move = Move { tool: :brush, dab: Dab { bowl: :dusk, spot: Bowl.dusk.spots()[0] } }
+        for key in ["right", "enter"] { tab.press_in("{bowl.title} bowl", key) }
+        move = Move { tool: :brush, dab: Dab { bowl, spot: bowl.spots()[0] } }
         model.change(who, Tuning { ..model.now, gold: model.now.gold.after(move) })
       }
       (2, _) => {
@@ -381,6 +396,11 @@ test "two tabs that keep, remove, bring back, paint, choose and undo agree with 
         bring_back(tab, kept_as)
         model.change(who, tuning, brought: tuning.rhythm)
       }
+      (10..=12, some(at)) => {
+        (kept_as, tuning) = copy model.shelf[at]
+        bring_back_bowl(tab, kept_as, bowl)
+        model.bring_back_bowl(who, bowl, tuning)
+      }
       (_, taken) => {
         keep_as(tab, name)
         if taken is none { model.shelf.insert(0, (name, model.now)) }
@@ -395,6 +415,7 @@ test "two tabs that keep, remove, bring back, paint, choose and undo agree with 
     expect seen.texts(css(".tuning h3")) == model.shelf.map(it => it.0)
     expect seen.texts(css(".marked h3"))
       == model.shelf.filter(it => model.shows(it.1)).map(it => it.0)
+    expect seen.texts(css(".ticked")) == model.shelf.flat_map(it => model.ticks(it.1))
     seen.click("Close")
   }
 }

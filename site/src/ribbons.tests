@@ -23,6 +23,7 @@ test "a ribbon swells on its dots only when its bowl is in time" {
 }
 
 test "the playhead crosses a bar in a bar's time" {
+  set_time_limit(120s)
   tab = open_tab("/")
   keep_gold(tab, heaped_on_dusk(4))
   tab.click("Play all three")
