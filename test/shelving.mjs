@@ -2,7 +2,7 @@
 // Tries the built page's shelf and links with a real browser's storage, tabs and address bar.
 import assert from "node:assert/strict";
 import { test } from "node:test";
-import { pot, shown } from "./support/bowls.mjs";
+import { button, pot, shown } from "./support/bowls.mjs";
 import { until, visit } from "./support/chromium.mjs";
 
 const names = (page) => page.run(() => [...document.querySelectorAll(".tuning h3")].map((it) => it.textContent));
@@ -44,6 +44,32 @@ test("a full shelf of the largest tunings is kept, and the longest link opens in
       assert.equal(await tab.run(() => location.href), friend.url);
     });
   }));
+
+test("all the gold goes from one bowl to another by a full shelf, once the first is bare", () => {
+  const onTide = { bowl: "tide", spot: { bearing: 342, reach: 86 } };
+  const tuning = { gold: { pot: 0, dabs: Array(108).fill(onTide) }, rhythm: { dusk: 2, tide: 3, frost: 4, tempo: 24 } };
+  const shelf = Array.from({ length: 12 }, (_, number) => {
+    const kept = JSON.stringify({ name: `N${number}`, tuning, number });
+    return `localStorage["shelf/${number}"] = ${JSON.stringify(kept)};`;
+  });
+
+  return visit(`localStorage.work = ${JSON.stringify(allOnDusk)}; ${shelf.join("")}`, async (page) => {
+    const ticks = () => page.run(() => document.querySelectorAll(".ticked").length);
+    await page.click(".open-shelf");
+    await until("each bare Frost is ticked", async () => (await ticks()) === 12);
+    await page.run(() => Promise.all(document.querySelector(".cabinet").getAnimations().map((it) => it.finished)));
+    await page.click(button("Bring back N0's Tide"));
+    await until("it's refused", async () => /Scrape 108 dabs/.test(await page.text(".toasts")));
+    assert.equal((await shown(page, "Dusk")).rate, 1296);
+
+    await page.click(button("Bring back N0's Dusk"));
+    await until("the pot is full", async () => (await pot(page)) === 108);
+    await page.click(button("Bring back N0's Tide"));
+    await until("every bowl is ticked", async () => (await ticks()) === 36);
+    assert.equal((await shown(page, "Tide")).rate, 1296);
+    assert.equal(await pot(page), 0);
+  });
+});
 
 test("two tabs that keep at the same instant lose nothing", () =>
   visit("", async (first) => {

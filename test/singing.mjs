@@ -42,22 +42,24 @@ test("a singing bowl's pulse follows a dab, stops when it's scraped bare, and re
     await assertSounding(page, ["Dusk"]);
   }));
 
-test("a singing bowl goes on at the rate of a tuning that's brought back", () =>
-  visit(device(), async (page) => {
-    const shelf = "button.open-shelf";
-    await page.click(shelf);
-    await page.click(".cabinet input");
-    await page.send("Input.insertText", { text: "Mended" });
-    await page.click(".cabinet form button");
-    await page.click(".cabinet header button");
-    await page.click(button("Rub Dusk"));
-    await untilAudible(page);
-    await clickUntilRateChanges(page, "Dusk", part("Dusk", ".advice button"));
-    await page.click(shelf);
-    await clickUntilRateChanges(page, "Dusk", button("Bring back Mended"));
-    assert.equal((await shown(page, "Dusk")).rate, 37.2);
-    await assertSounding(page, ["Dusk"]);
-  }));
+for (const brought of ["Mended", "Mended's Dusk"]) {
+  test(`a singing bowl goes on at its new rate when ${brought} is brought back`, () =>
+    visit(device(), async (page) => {
+      const shelf = "button.open-shelf";
+      await page.click(shelf);
+      await page.click(".cabinet input");
+      await page.send("Input.insertText", { text: "Mended" });
+      await page.click(".cabinet form button");
+      await page.click(".cabinet header button");
+      await page.click(button("Rub Dusk"));
+      await untilAudible(page);
+      await clickUntilRateChanges(page, "Dusk", part("Dusk", ".advice button"));
+      await page.click(shelf);
+      await clickUntilRateChanges(page, "Dusk", button(`Bring back ${brought}`));
+      assert.equal((await shown(page, "Dusk")).rate, 37.2);
+      await assertSounding(page, ["Dusk"]);
+    }));
+}
 
 for (const [lack, prepare] of [
   ["Web Audio", "delete window.AudioContext;"],
