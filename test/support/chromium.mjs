@@ -10,6 +10,9 @@ import { setTimeout as sleep } from "node:timers/promises";
 const types = { ".html": "text/html", ".js": "text/javascript" };
 const modifierBits = { alt: 1, ctrl: 2, meta: 4, shift: 8 };
 
+// Chromium never answers a command that it has dropped. The slowest answer is a recording.
+const answerSeconds = 60;
+
 // The page's content policy loads scripts only from its own site, so the recorder is served there.
 async function serveSite() {
   const server = createServer(async (request, reply) => {
@@ -37,6 +40,7 @@ function startChromium(profile) {
   ];
   const program = process.env.CHROME_PATH ?? "chromium";
   const child = spawn(program, flags, { stdio: ["ignore", "ignore", "ignore", "pipe", "pipe"] });
+  const exited = once(child, "exit");
   const waiting = new Map();
   let sent = 0;
   let unread = "";
@@ -49,13 +53,17 @@ function startChromium(profile) {
   async function send(method, params = {}, sessionId) {
     const id = ++sent;
     child.stdio[3].write(JSON.stringify({ id, method, params, sessionId }) + "\0");
-    const { result, error } = await new Promise((resolve) => waiting.set(id, resolve));
+    const { result, error } = await Promise.race([
+      new Promise((resolve) => waiting.set(id, resolve)),
+      sleep(answerSeconds * 1000, { error: { message: `no answer in ${answerSeconds} s` } }, { ref: false }),
+    ]);
     if (error) throw new Error(`${method}: ${error.message}`);
     return result;
   }
 
   async function quit() {
-    await Promise.all([once(child, "exit"), send("Browser.close")]);
+    await send("Browser.close").catch(() => child.kill("SIGKILL"));
+    await exited;
   }
 
   return { send, quit };
