@@ -10,10 +10,11 @@ const heap = part("Dusk", ".heap");
 test("leaving by the mouse's Back button, over a seam, leaves the gold as it was", () =>
   visit("", async (page) => {
     await page.click(heap, { button: "back" });
-    await until("the page has gone", async () => {
-      const { currentIndex } = await page.send("Page.getNavigationHistory").catch(() => ({}));
-      return currentIndex === 0;
-    });
+
+    // Chromium can drop a load that's asked for while it's still going back. Between the two pages
+    // there's none to ask.
+    const isBack = () => location.href === "about:blank" && document.readyState === "complete";
+    await until("the page before has loaded", () => page.run(isBack).catch(() => false));
     await page.load();
     assert.equal(await pot(page), 86);
   }));
