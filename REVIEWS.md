@@ -49,3 +49,48 @@ These are gaps that README.md names or leaves open. I saw each one.
 ### What's called proved
 
 In a copy, I planted three slips: a heap counts as one dab at most, only the first digit of a typed number is read, and Remove erases the saved work in place of its tuning. `stet prove` passed with all three. README.md now says that those parts are only tested. A fourth slip, a write to the shelf from elsewhere, was refused.
+
+## 2027-01-09, a second review, at d90bbf0
+
+I found three more bugs. The first two put the glow out of step with the sound, against the rule that "a pulse is seen within a tenth of a second of when it's heard". None loses gold or a tuning, or shows a wrong rate. The page's code hasn't changed since the review above, so its four are still open.
+
+### What I tried
+
+That review didn't record the sound, so I began there. I played the released page in Chromium, on an idle machine, and compared each quietest instant with the dimmest glow, using test/support's ear.mjs and eye.mjs and allowing for the reported delay.
+
+- Changing a singing bowl's gold by Bring back, one bowl, Start over and Undo, and rubbing again after Hush. These gave bugs 1 and 2.
+- Two minutes of all three singing, a minute in a hidden tab after another tab painted, and 20 seconds of rubbing by hand. The glow stayed within 0.02 s of the sound, and the heard rate within 0.01 of the shown one.
+- Double taps on a dialog's button that lies over Scrape bare or a suggestion, on an emulated phone and tablet. The second tap moved no gold.
+- Keys with the focus on a switch, in a dialog, or lost from a button that's now disabled. Tab in short windows, a phone on its side, and forced colors with reduced motion.
+- Odd numbers in Compose, resizing while it's open, and invisible or right-to-left names.
+- In a model of my own, following the suggestions from 180,000 random bowls to random targets, with no limit on the pot. None got stuck, or took over 29 moves.
+
+I didn't use real loudspeakers, a real phone, a screen reader or another browser.
+
+### Bugs, worst first
+
+Unless it says otherwise, each begins with the starting bowls (37.2, 18.0 and 21.0), at 1280 by 800.
+
+1. **Changing a singing bowl's gold can leave its glow out of step with its sound.**
+   - Input: have "Heap" on the shelf, with all 108 dabs on Dusk's outermost spot at 305°. Press Dusk's Rub. Bring back Heap, close the shelf, and press Undo.
+   - Right: Dusk sings on at 37.2, and is dimmest within 0.1 s of when it's quietest. README.md's only exceptions are for sound that's loading, stalled, or late by more than the browser reports.
+   - Seen: in 5 tries of 10 it was out by 0.11 to 0.36 s, early or late. Before Bring back it was within 0.01 s each time. The gap was the same 30 seconds later, and went when the bowl was struck.
+   - It adds up. Bringing back just Dusk from Heap, and then from a tuning with two dabs on that spot (24.0), left it out by 0.38, 0.80 and 1.02 s after one, two and three rounds.
+   - Ordinary tunings do it more slowly. Follow the suggestions to Rain, so that all three sing, and press Start over and Undo by turns. After the sixth Start over, Tide was out by 0.14 s in 2 tries of 3.
+2. **Rubbing a bowl just as Hush has silenced it can leave it brightest when it's quietest.**
+   - Input: give Dusk five dabs on its outermost spot at 305°, and no other gold, so that it shows 60.0. Press A and Q to strike and rub it. After 1.9 s press H, and 0.595 s after that press Q.
+   - Right: as in bug 1.
+   - Seen: the glow was out by 0.47 to 0.50 s, which is half a pulse, and was the same ten seconds later. That happened in 12 tries of 15 with 592 to 598 ms between H and Q, and in none of 17 with a shorter or longer wait. So a player will seldom meet it.
+3. **In a short window, Tab goes to buttons that are hidden behind the bar at the bottom.**
+   - Input: open the page at 1280 by 480, and press Tab four times.
+   - Right: the page scrolls until Dusk's "Paint the suggested dab → 48.1" is in sight, as it does for Strike at the fifth Tab. Someone at the keyboard has to see what Enter will press.
+   - Seen: that button has the focus, but lies wholly behind the bar, where it can't be read. So do Lilt, Braid and Rain at the 24th to 26th Tab at 640 by 400, which is the size of 1280 by 800 zoomed to 200%.
+
+### For the owner to decide
+
+I saw each of these, and an owner could have wanted any of them.
+
+- **The bowls can't be hushed while the shelf is open.** Bringing back a tuning that's in time sets all three singing until they're stopped. The shelf covers Hush and Undo, and H and Ctrl+Z do nothing there. So the ticket's case 3, which presses Hush between two presses on the shelf, needs it closed and opened again.
+- **A swipe that starts on a seam paints, where a phone's user may mean to scroll.** At 390 by 844 the bowls take most of the width, and the page is over two screens long. One swipe up from Dusk's spot at 135° painted two dabs and took it to 50.3, and the page stayed still. Undo takes it back until a reload.
+- **A press that misses a seam turns Rub off.** It counts as a strike, even on the bowl's floor, and a strike lifts the stick. README.md says to press Rub "to keep it singing while you work", and neither it nor "How it works" says that a strike ends that.
+- **A name can be invisible.** A zero-width space (U+200B), U+3164 and U+2800 are each kept as a whole name, though a name of plain spaces is refused.
