@@ -1,6 +1,8 @@
 import codec
 import test_tabs { BrowserTab, css, open_tab, role }
-import ./helpers { captions, keep_as, names, open_with_seven, pot, rates, seven, shelve, targets }
+import ./helpers {
+  captions, follow_suggestions, keep_as, names, open_with_seven, pot, rates, seven, shelve, targets,
+}
 
 with test_tabs
 
@@ -125,4 +127,68 @@ test "a link that's cut short or breaks a rule gets a notice, and changes nothin
   tab.click("Dismiss")
   tab.reload()
   expect not tab.is_visible(broken_notice) and is_untouched(tab)
+}
+
+const sevens_link = "/#tuning=AwUHDB8ABAgMEBQgJCgsMDQ4QERITFBUWFwgICAhQEBAQEBSU2V2ZW4.end"
+
+// Seven has to be on offer, and a warning has to have its button.
+fn warns(tab: BrowserTab) -> Bool {
+  expect tab.texts(css(".offer h3")) == ["Seven"]
+  is_shown = tab.is_visible("The gold on your bowls isn't kept, and this would replace it.")
+  expect tab.is_visible("Keep mine first") == is_shown
+  is_shown
+}
+
+fn keep_mine_and_close(tab: BrowserTab) {
+  tab.type(css(".cabinet form input"), "Mine")
+  for step in [css(".cabinet form button"), "Close"] { tab.click(step) }
+}
+
+test "an offer warns of work that isn't kept, which can be kept first and brought back later" {
+  set_time_limit(120s)
+  first = open_tab("/")
+  _ = follow_suggestions(first)
+  second = open_tab(sevens_link)
+  expect warns(second)
+  second.click("Keep mine first")
+  keep_mine_and_close(second)
+  expect not warns(second)
+  second.click("Put it on the bowls")
+  second.close()
+  expect rates(first) == ["36.1", "60.2", "84.0"] and pot(first) == 77
+  for step in ["Shelf", "Bring back Mine"] { first.click(step) }
+  expect rates(first) == ["48.1", "72.2", "95.8"] and pot(first) == 73
+}
+
+test "an offer says how long Undo lasts, and its warning follows another tab's gold" {
+  tab = open_tab("/")
+  tab.click("Rain, 4 : 5 : 6")
+  tab.visit(sevens_link)
+  expect not warns(tab)
+  expect tab.has_text(css(".offer"), "only until this tab is closed or reloaded")
+  other = open_tab("/")
+  for key in ["right", "enter"] { other.press_in("Tide bowl", key) }
+  expect warns(tab)
+  other.press_in("Tide bowl", "delete")
+  expect not warns(tab)
+  tab.click("Put it on the bowls")
+  tab.visit(sevens_link)
+  expect not warns(tab) and pot(tab) == 77
+}
+
+test "an offer's buttons bring the shelf to the front, though it was open when the link arrived" {
+  set_time_limit(120s)
+  tab = open_tab("/")
+  for number in 1..=12 { shelve(tab, "N{number}", number) }
+  for step in [css(".dusk .advice button"), "Shelf"] { tab.click(step) }
+  tab.visit(sevens_link)
+  expect warns(tab)
+  for step in [each("Keep mine first", "Make room on the shelf"), "Remove N1", "Remove"] {
+    tab.click(step)
+  }
+
+  keep_mine_and_close(tab)
+  expect not warns(tab) and rates(tab) == ["48.1", "18.0", "21.0"] and pot(tab) == 85
+  tab.click("Decline")
+  expect tab.count(role(:dialog)) == 0 and names(tab)[..2] == ["Mine", "N12"]
 }
