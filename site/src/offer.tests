@@ -1,8 +1,14 @@
 import codec
+import random
 import test_tabs { BrowserTab, css, open_tab, role }
+import ./bowls { Bowl }
+import ./gold { Dab, Gold }
 import ./helpers {
-  captions, follow_suggestions, keep_as, names, open_with_seven, pot, rates, seven, shelve, targets,
+  captions, follow_suggestions, keep_as, keep_gold, names, open_with_seven, pot, rates, seven,
+  shelve, targets,
 }
+import ./rhythms { Preset }
+import ./tunings { Tuning }
 
 with test_tabs
 
@@ -191,4 +197,44 @@ test "an offer's buttons bring the shelf to the front, though it was open when t
   expect not warns(tab) and rates(tab) == ["48.1", "18.0", "21.0"] and pot(tab) == 85
   tab.click("Decline")
   expect tab.count(role(:dialog)) == 0 and names(tab)[..2] == ["Mine", "N12"]
+}
+
+// There are few of these, so that two often lie alike, though their dabs are in another order.
+fn draw_gold(edit dice: random.Rng) -> Gold {
+  var dabs = copy [Gold.as_mended(), seven().gold, Gold()][dice.below(3)].dabs
+  if dice.chance(0.4) {
+    bowl = Bowl.all[dice.below(2)]
+    dabs.push(Dab { bowl, spot: bowl.spots()[0] })
+  }
+
+  dice.shuffle(edit dabs)
+  Gold.of(dabs) else panic("that's gold on the seams")
+}
+
+fn saved_dabs(tab: BrowserTab) -> List<Text> {
+  work = tab.stored(:local, "work") else panic("the work has been saved")
+  work.split_text(`"bowl"`).list()[1..].map(dab => Text(dab.cut('}').0)).sorted()
+}
+
+// Whether the gold can be had again is found out by trying every way but Undo.
+test "an offer warns exactly when taking it would lose the gold for good" {
+  set_time_limit(120s)
+  var dice = random.new(each(1..=24))
+  tab = open_tab(sevens_link)
+  kept = dice.below(4)
+  for number in 0..kept {
+    tuning = Tuning { gold: draw_gold(edit dice), rhythm: Preset.all[dice.below(6)].rhythm() }
+    shelve(tab, "N{number}", number, tuning: tuning)
+  }
+
+  keep_gold(tab, draw_gold(edit dice))
+  (mine, was_warned) = (saved_dabs(tab), warns(tab))
+  var is_lost = true
+  ways_back = ["Start over", "Shelf"] + List.filled_by(kept, number => "Bring back N{number}")
+  for step in ["Put it on the bowls"] + ways_back {
+    tab.click(step)
+    if saved_dabs(tab) == mine { is_lost = false }
+  }
+
+  expect was_warned == is_lost
 }
