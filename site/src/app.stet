@@ -47,6 +47,9 @@ view Page() {
   var shows_composer = false
   var shows_shelf = false
 
+  // The dialog that was opened last is in front, so an offer opens the shelf anew each time.
+  var shelf_openings = 0
+
   <main
     class="dark"
     on.keydown={
@@ -117,9 +120,18 @@ view Page() {
     if @shows_help { <Help on.close={@shows_help = false}/> }
     if @shows_composer { <Composer on.close={@shows_composer = false}/> }
     if offer.offered is some(sent) {
-      <Offer key={sent.name} sent={sent} on.open_shelf={@shows_shelf = true}/>
+      <Offer
+        key={sent.name}
+        sent={sent}
+        on.open_shelf={
+          @shows_shelf = true
+          @shelf_openings += 1
+        }
+      />
     }
-    if @shows_shelf { <Cabinet on.close={@shows_shelf = false}/> }
+    if @shows_shelf {
+      <Cabinet key={@shelf_openings} on.close={@shows_shelf = false}/>
+    }
     <dialog.ConfirmDialog/>
     <toasts.ToastList/>
   </main>

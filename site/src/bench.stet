@@ -144,7 +144,7 @@ pub fn choose(rhythm: Rhythm) {
 }
 
 // News of another tab's save takes a moment to arrive, so a change starts by looking for one.
-fn look_for_news() {
+pub fn look_for_news() {
   was_unreadable = copy @saved.is_unreadable
   @saved.read_again()
 

@@ -90,7 +90,8 @@ pub view Help(on.close) {
     <p>
       <strong>"Sending one. "</strong>
       "Copy link, on the shelf, gives a link that holds the whole tuning. "
-      "Whoever opens it can put it on their bowls, keep it, or decline, and nothing changes until they choose."
+      "Whoever opens it can put it on their bowls, keep it, or decline, and nothing changes until they choose. "
+      "If the gold that it would replace isn't kept, they're warned, and can keep that first."
     </p>
     <shortcuts.Sheet commands={commands}/>
     <small>

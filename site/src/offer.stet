@@ -3,12 +3,13 @@ import browser
 import router
 import widgets/dialog
 import widgets/toasts
+import ./bench
 import ./cards { Card, KeepForm }
 import ./double_press
 import ./links { Sent }
 import ./player
 import ./shelf
-import ./tunings { shelf_size }
+import ./tunings { shelf_size, would_lose }
 
 pub live offered = links.read(router.fragment())
 pub live is_broken = @offered is none and links.is_for_a_tuning(router.fragment())
@@ -19,6 +20,14 @@ pub fn link_to(sent: Sent) -> Text { "{window.origin}/#{links.write(sent)}" }
 pub fn forget_link() { router.replace("/") }
 
 pub view Offer(sent: Sent, on.open_shelf) {
+  live is_at_risk = would_lose(bench.gold, sent.tuning.gold, shelf.all.map(it => it.kept))
+
+  // A tab that was frozen may have missed another's saves.
+  task look {
+    bench.look_for_news()
+    shelf.look_again()
+  }
+
   <dialog.AlertDialog
     class="offer"
     aria-label="A tuning for you"
@@ -30,6 +39,12 @@ pub view Offer(sent: Sent, on.open_shelf) {
       <button class="small" on.click={forget_link()}>"Decline"</button>
     </header>
     <Card name={sent.name} tuning={sent.tuning}></Card>
+    if @is_at_risk {
+      <div class="alert warning">
+        <p role="alert">"The gold on your bowls isn't kept, and this would replace it."</p>
+        <button class="small" on.click={on.open_shelf()}>"Keep mine first"</button>
+      </div>
+    }
     <button
       class="primary"
       on.click={
@@ -40,7 +55,8 @@ pub view Offer(sent: Sent, on.open_shelf) {
       "Put it on the bowls"
     </button>
     <small>
-      "That replaces your gold and rhythm, and Undo takes it back. Or keep it on your shelf."
+      "That replaces your gold and rhythm. Undo takes it back, but only until this tab is closed or reloaded, "
+      "or another tab changes the gold. Or keep this tuning on your shelf."
     </small>
     <KeepForm
       tuning={sent.tuning}

@@ -182,6 +182,18 @@ test "an offer says how long Undo lasts, and its warning follows another tab's g
   expect not warns(tab) and pot(tab) == 77
 }
 
+test "an offer goes by the latest work and shelf, though no news of them has come" {
+  tab = open_tab("/")
+  keep_gold(tab, Gold(), is_heard: false)
+  is_kept = each(true, false)
+  if is_kept {
+    shelve(tab, "Bare", 1, tuning: Tuning { ..seven(), gold: Gold() }, is_heard: false)
+  }
+
+  tab.visit(sevens_link)
+  expect warns(tab) == not is_kept
+}
+
 test "an offer's buttons bring the shelf to the front, though it was open when the link arrived" {
   set_time_limit(120s)
   tab = open_tab("/")

@@ -1,7 +1,7 @@
 // What the shelf and a link hold, and the rules for adding to the shelf.
 import json { Json }
 import unicode
-import ./gold { Gold }
+import ./gold { Dab, Gold }
 import ./rhythms { Rhythm }
 
 pub data Tuning { gold: Gold, rhythm: Rhythm }
@@ -29,6 +29,22 @@ pub const shelf_size = 12
 // A newer tuning has a higher `number`. A clock wouldn't do, since it can be set back.
 pub data Kept { name: Name, tuning: Tuning, number: Size }
 pub Kept is Json { is_saved = true }
+
+// Whether only Undo could bring `gold` back, once `offered` has replaced it.
+pub fn would_lose(gold: Gold, offered: Gold, shelf: [Kept]) -> Bool {
+  claim result
+    == (has_other_heaps(gold, offered)
+      and has_other_heaps(gold, Gold.as_mended())
+      and every kept in shelf { has_other_heaps(gold, kept.tuning.gold) })
+
+  not gold.lies_as(offered)
+    and not gold.lies_as(Gold.as_mended())
+    and not shelf.any(kept => gold.lies_as(kept.tuning.gold))
+}
+
+spec fn has_other_heaps(a: Gold, b: Gold) -> Bool {
+  any dab: Dab { a.heap(dab) != b.heap(dab) }
+}
 
 pub type Refusal = no_name | long_name | name_taken(Text) | full | not_saved
 
