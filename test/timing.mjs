@@ -5,7 +5,7 @@ import { test } from "node:test";
 import { setTimeout as sleep } from "node:timers/promises";
 import { assertNear, button, hush, part, shown, untilAudible } from "./support/bowls.mjs";
 import { visit } from "./support/chromium.mjs";
-import { device, record } from "./support/ear.mjs";
+import { delayOf, device, record } from "./support/ear.mjs";
 import { dimmest, watch } from "./support/eye.mjs";
 
 // The script that saves that many dabs on Dusk's outermost spot, and no other gold.
@@ -34,12 +34,6 @@ test("a bowl at 60 a minute is quietest and dimmest 0.5 and 1.5 seconds after it
       assertNear(quietest[i], glows[i], 0.1, "the instant of a dip");
     }
   }));
-
-// The script that has the browser report a delay, which a test can change by setting `delay`.
-function delayOf(seconds) {
-  return `window.delay = ${seconds};
-    Object.defineProperty(AudioContext.prototype, "outputLatency", { get: () => delay, configurable: true });`;
-}
 
 function assertSeenWhenHeard({ quietest, glows }, delay) {
   assert.ok(quietest.length >= 3, "too few pulses were heard");

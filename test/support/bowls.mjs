@@ -2,6 +2,7 @@
 import assert from "node:assert/strict";
 import { until } from "./chromium.mjs";
 import { listen, record } from "./ear.mjs";
+import { dimmest, watch } from "./eye.mjs";
 
 export const bowls = ["Dusk", "Tide", "Frost"];
 
@@ -14,6 +15,13 @@ export const pot = async (page) => Number(await page.text(".count strong"));
 
 export function assertNear(heard, shown, tolerance, what) {
   assert.ok(Math.abs(heard - shown) <= tolerance, `${what}: heard ${heard}, but shown ${shown}`);
+}
+
+// The script that shelves that many dabs on Dusk's outermost spot, and no other gold.
+export function shelvedHeap(name, count) {
+  const dabs = Array(count).fill({ bowl: "dusk", spot: { bearing: 305, reach: 86 } });
+  const tuning = { gold: { pot: 108 - count, dabs }, rhythm: { dusk: 2, tide: 3, frost: 4, tempo: 24 } };
+  return `localStorage["shelf/${name}"] = '${JSON.stringify({ name, tuning, number: count })}';`;
 }
 
 // A bowl's figures, as they're written under it. An even bowl's low pitch is its high one.
@@ -48,6 +56,20 @@ export async function assertSounding(page, sounding) {
       assert.ok(channel.loudness(high) > audible, `${where}, isn't heard at ${high} Hz`);
       assertNear(channel.pulsesAMinute(high), rate, 0.05, `the pulse of ${where}`);
     }
+  }
+}
+
+// A singing bowl is dimmest when it's quietest, on loudspeakers that report no delay.
+export async function assertInStep(page, bowl) {
+  const { rate, high } = await shown(page, bowl);
+  await watch(page, part(bowl, ".glow"));
+  const quietest = (await listen(page, 60 / rate + 0.4)).left.dips(high);
+  await record(page, 0.1);
+  const glows = await dimmest(page);
+  assert.ok(quietest.length > 0, `${bowl} wasn't heard to pulse at ${rate}`);
+  for (const heard of quietest) {
+    const [nearest] = glows.toSorted((a, b) => Math.abs(a - heard) - Math.abs(b - heard));
+    assertNear(heard, nearest, 0.1, `a dip of ${bowl}'s at ${rate}`);
   }
 }
 

@@ -111,6 +111,11 @@ class Page {
     return this.run((it) => document.querySelector(it)?.textContent ?? null, selector);
   }
 
+  // A dialog slides or fades in.
+  untilStill() {
+    return this.run(() => Promise.allSettled(document.getAnimations().map((it) => it.finished)));
+  }
+
   middleOf(selector) {
     return this.run((it) => {
       const element = document.querySelector(it);

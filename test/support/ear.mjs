@@ -27,6 +27,12 @@ export function device(sampleRate = 48_000) {
   return `(${tapLoudspeakers})(${sampleRate});`;
 }
 
+// The script that has the browser report a delay, which a test can change by setting `delay`.
+export function delayOf(seconds) {
+  return `window.delay = ${seconds};
+    Object.defineProperty(AudioContext.prototype, "outputLatency", { get: () => delay, configurable: true });`;
+}
+
 // `meanwhile` is called once the recording has begun.
 export async function record(page, seconds, meanwhile = () => {}) {
   await until("the page's sound is on", () => page.run(() => window.tapped?.state === "running"));
