@@ -1,0 +1,72 @@
+#!/usr/bin/env node
+// Plays the built page at random while its sound is kept waiting, and compares glow with sound.
+import { test } from "node:test";
+import { setTimeout as sleep } from "node:timers/promises";
+import { assertInStep, button, shelvedHeap, untilAudible } from "./support/bowls.mjs";
+import { visit } from "./support/chromium.mjs";
+import { delayOf, device, record } from "./support/ear.mjs";
+
+// Each call gives a whole number below its argument, and a seed repeats them.
+function dice(seed) {
+  return (sides) => (seed = (seed * 48271) % 2147483647) % sides;
+}
+
+// This runs in the page. The sound's answers wait for up to a quarter of a second, as they would
+// behind a slow frame, and the page sends nothing more until it has one.
+function answerLate(below) {
+  const { set } = Object.getOwnPropertyDescriptor(MessagePort.prototype, "onmessage");
+  Object.defineProperty(MessagePort.prototype, "onmessage", {
+    set(hear) {
+      set.call(this, hear && ((event) => setTimeout(() => hear(event), window.isBusy ? below(250) : 0)));
+    },
+  });
+}
+
+const heaps = { Bare: 0, Slow: 4, Quick: 9, Heap: 108 };
+const shelf = Object.entries(heaps).map(([name, count]) => shelvedHeap(name, count));
+
+// The shelf stays open, so this presses the buttons behind it too.
+const press = (page, selector) => page.run((it) => document.querySelector(it)?.click(), selector);
+
+const changes = [
+  ...Object.keys(heaps).flatMap((name) => [button(`Bring back ${name}`), `[aria-label^="Bring back ${name}'s Dusk"]`]),
+  ".history button:first-child",
+  ".history button:last-child",
+  ".dusk .advice button",
+  button("Scrape Dusk bare"),
+];
+const touches = [button("Strike Dusk"), button("Strike a still point of Dusk"), button("Rub Dusk"), "header .row button:nth-child(2)"];
+
+const hindrances = {
+  "the page is busy": async (page, play) => {
+    await page.run(() => (window.isBusy = true));
+    await play();
+    await page.run(() => (window.isBusy = false));
+  },
+  "the sound stalls": (page, play) => Promise.all([page.stallSound(600), play()]),
+};
+
+for (const [what, hinder] of Object.entries(hindrances)) {
+  test(`whatever is pressed while ${what}, a bowl is then in step`, () =>
+    visit(`${device()} ${delayOf(0)} ${shelf.join("")} (${answerLate})((${dice})(7));`, async (page) => {
+      const below = dice(26);
+      await page.click(button("Rub Dusk"));
+      await untilAudible(page);
+      await page.click(".open-shelf");
+      for (let round = 0; round < 4; round++) {
+        await hinder(page, async () => {
+          for (let step = 0; step < 8; step++) {
+            const choices = below(4) === 0 ? touches : changes;
+            await press(page, choices[below(choices.length)]);
+            await sleep(below(80));
+          }
+
+          // It ends up singing, slowly enough to be watched.
+          await press(page, `${button("Rub Dusk")}[aria-pressed=false]`);
+          await press(page, button("Bring back Slow"));
+        });
+        await record(page, 1);
+        await assertInStep(page, "Dusk");
+      }
+    }));
+}
