@@ -11,13 +11,13 @@ function dice(seed) {
   return (sides) => (seed = (seed * 48271) % 2147483647) % sides;
 }
 
-// This runs in the page. The sound's answers wait for up to a quarter of a second, as they would
-// behind a slow frame, and the page sends nothing more until it has one.
-function answerLate(below) {
+// This runs in the page. The sound's answers wait for most of a second, as they would behind a very
+// slow frame, and the page sends nothing more until it has one.
+function answerLate() {
   const { set } = Object.getOwnPropertyDescriptor(MessagePort.prototype, "onmessage");
   Object.defineProperty(MessagePort.prototype, "onmessage", {
     set(hear) {
-      set.call(this, hear && ((event) => setTimeout(() => hear(event), window.isBusy ? below(250) : 0)));
+      set.call(this, hear && ((event) => setTimeout(() => hear(event), window.isBusy ? 700 : 0)));
     },
   });
 }
@@ -48,7 +48,7 @@ const hindrances = {
 
 for (const [what, hinder] of Object.entries(hindrances)) {
   test(`whatever is pressed while ${what}, a bowl is then in step`, () =>
-    visit(`${device()} ${delayOf(0)} ${shelf.join("")} (${answerLate})((${dice})(7));`, async (page) => {
+    visit(`${device()} ${delayOf(0)} ${shelf.join("")} (${answerLate})();`, async (page) => {
       const below = dice(26);
       await page.click(button("Rub Dusk"));
       await untilAudible(page);

@@ -26,6 +26,7 @@ with Loudspeakers = BrowserLoudspeakers {}
 // Neither the sound nor the picture is touched behind the other's back.
 claim never uses speaker.send except [player.feel]
 claim never uses ringing.Chorus.feel except [player.feel, synth.Synth.feel]
+claim never uses synth.Synth.feel except [synth.Synth.feel_each, synth.Synth.keep_step]
 
 // The shelf's three functions are the only ones that write to storage, apart from the bench's
 // slots.

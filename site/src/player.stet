@@ -12,6 +12,7 @@ const full_force = 0.9
 const light_tap = 0.45
 const steady_rub = 0.75
 const both_alike = 0.5
+const brief_stall = 30ms
 
 // The controls and captions go by `chorus`, which answers a touch at once. Every pulse is drawn
 // from `heard`, which is as far behind that as the loudspeakers are.
@@ -19,11 +20,21 @@ pub var chorus = Chorus()
 pub var heard = Chorus()
 var last_moved = Clock.monotonic()
 var trail = Trail(@last_moved)
+var last_touched = @last_moved
+var time_waited = 0s
+var stalls_with_a_touch = 0
 
 // A hidden tab has no frames but still has sound, so the whole gap counts. If the sound has
 // stalled, the chorus waits for it.
 fn catch_up() {
-  now = max(Clock.monotonic() - Loudspeakers.time_lost(), @last_moved)
+  lost = Loudspeakers.time_lost()
+  now = Clock.monotonic() - lost
+  if now < @last_moved { return }
+
+  // A stall is known only when it's over, so the chorus ran on for that long before it waited.
+  stalled_at = @last_moved - (lost - @time_waited)
+  if @last_touched > stalled_at + brief_stall { @stalls_with_a_touch += 1 }
+  @time_waited = lost
   @chorus.advance((now - @last_moved).float_seconds())
   @last_moved = now
 }
@@ -49,8 +60,10 @@ task follow_the_gold {
 }
 
 // The picture goes on while the sound is loading or has been taken away, so the sound falls behind.
+// A touch during a stall puts it ahead instead, once the picture has waited.
 task bring_the_sound_up_to_date {
   run while speaker.is_playing
+  restart on @stalls_with_a_touch
 
   catch_up()
   for bowl in Bowl.all { feel(bowl, :rejoin(@chorus.ring(bowl))) }
@@ -63,7 +76,8 @@ fn feel(bowl: Bowl, touch: Touch) {
 
   catch_up()
   @chorus.feel(bowl, touch)
-  speaker.send(bowl, touch)
+  @last_touched = @last_moved
+  speaker.send(bowl, touch, @chorus)
   @trail.add(@last_moved, @chorus)
   listen()
 }

@@ -1,11 +1,11 @@
 // How the bowls move while they sound. The picture and the synthesizer each keep a Chorus and give
-// it the same touches, so that what's seen is what's heard.
+// it the same touches. Those reach the synthesizer a little late, so it also follows the picture's.
 import math { pi }
 import ./bowls { Bowl }
 import ./pulse { Rate, per_second }
 
-// Forces and strengths run from 0 to 1. Rubbing with no strength lifts the stick. A chorus that has
-// stood still is told to rejoin the other, and takes up that one's ring.
+// Forces and strengths run from 0 to 1. Rubbing with no strength lifts the stick. A chorus that is
+// out of step is told to rejoin the other, and takes up that one's ring.
 pub type Touch =
   | strike(force: F64, high_share: F64)
   | rub(strength: F64)
@@ -79,7 +79,7 @@ fn Ring.feel(edit self, touch: Touch) {
   }
 }
 
-// One long step comes to the same as many short ones, so the two choruses stay together.
+// One long step comes to the same as many short ones.
 fn Ring.advance(edit self, seconds: F64) {
   claim @bowl == old @bowl and @rate == old @rate
 

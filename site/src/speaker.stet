@@ -9,6 +9,10 @@ import ./synth { Synth }
 var context: AudioContext? = none
 var unheard: List<(Bowl, Touch)> = []
 
+// The picture as the last touch left it.
+var picture = Chorus()
+var touched_at = Clock.monotonic()
+
 pub var is_unavailable = false
 
 // The synthesizer's time passes only while this is true.
@@ -57,11 +61,13 @@ fn count_time_lost() -> Duration {
   @lost
 }
 
-pub fn send(bowl: Bowl, touch: Touch) {
+pub fn send(bowl: Bowl, touch: Touch, picture: Chorus) {
   // No touch is dropped, changed or put out of order, unless there's no sound at all.
   claim if not @is_unavailable { identical(@unheard, old @unheard + [(bowl, touch)]) }
 
   if not @is_unavailable { @unheard.push((bowl, touch)) }
+  @picture = picture
+  @touched_at = Clock.monotonic()
 }
 
 pub fn switch_on() {
@@ -107,12 +113,17 @@ task play {
   loop {
     await until not @unheard.is_empty()
     touches = replace(edit @unheard, [])
-    await kept.run((edit it) => {
-      // Each touch is passed on once, to the bowl that it was meant for.
-      claim Synth.feel.calls.size == touches.size
-      claim every sent in touches { Synth.feel(bowl: sent.0, touch: sent.1) called }
 
-      for (bowl, touch) in touches { it.feel(bowl, touch) }
+    // On a busy page, they've had to wait.
+    var seen_now = copy @picture
+    seen_now.advance((Clock.monotonic() - @touched_at).float_seconds())
+    await kept.run((edit it) => {
+      // The touches are passed on once, and never without a look at the picture afterward.
+      claim Synth.feel_each(touches: touches) called and Synth.feel_each.calls.size == 1
+      claim after Synth.feel_each(_, _) returned _ { Synth.keep_step(picture: seen_now) called }
+
+      it.feel_each(touches)
+      it.keep_step(seen_now)
     })
   }
 }

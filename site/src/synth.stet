@@ -2,6 +2,7 @@
 // pitches, and the pulse is what they do to each other.
 import math { tau }
 import ./bowls { Bowl }
+import ./pulse { per_second }
 import ./ringing { Chorus, Ring, Touch }
 
 // A bowl's overtones aren't whole multiples of its note, which is why it sounds like metal. Each
@@ -16,12 +17,21 @@ table Partial | ratio: F64 | lasting: F64 | struck: F64 {
 // This leaves room for all three bowls at their loudest.
 const volume = 0.25
 
+// The sound's clock ticks in blocks, so a smaller gap than this from the picture may not be real.
+const leeway_seconds = 0.03
+
+// In this time, a pulse that has been moved goes about two thirds of the way to its new place.
+const glide_seconds = 0.04
+
+// One pulse sounds like the next, so this is the shortest way to the same place in one.
+fn within_half(pulses: F64) -> F64 { pulses - pulses.round() }
+
 // How much of a sine and of a cosine at the high pitch make up both pitches, for the moment.
 data Blend { sine: F64 = 0.0, cosine: F64 = 0.0 }
 Blend is vector
 
-fn blend_of(ring: Ring, partial: Partial) -> Blend {
-  lag = tau * ring.pulses.floor_mod(1.0)
+fn blend_of(ring: Ring, glide: F64, partial: Partial) -> Blend {
+  lag = tau * (ring.pulses + glide).floor_mod(1.0)
   high = Blend { sine: ring.high_share }
   low = Blend { sine: lag.cos(), cosine: -lag.sin() } * (1.0 - ring.high_share)
   (high + low) * (volume * (ring.level * partial.lasting + ring.clang * partial.struck))
@@ -51,20 +61,52 @@ fn Voice.add_to(edit self, edit block: [F32], goal: Blend, sample_rate: F64) {
   @blend = goal
 }
 
-pub type Synth { chorus: Chorus, sample_rate: F64, voices: List<Voice> }
+pub type Synth {
+  chorus: Chorus,
+  sample_rate: F64,
+  voices: List<Voice>,
+  // How many pulses each bowl's sound is still ahead of its ring. A jump would click.
+  glides: [F64; 3] = [0.0; 3],
+}
 
 pub fn Synth.new(take chorus: Chorus, sample_rate: F64) -> Synth {
   voices = Bowl.all.flat_map(bowl => Partial.all.map(partial => Voice { bowl, partial }))
   Synth { chorus, sample_rate, voices }
 }
 
-// This and `fill` run on the audio thread, where a panic would silence the page until it's
+// These methods run on the audio thread, where a panic would silence the page until it's
 // reloaded.
 pub fn Synth.feel(edit self, bowl: Bowl, touch: Touch) {
   claim never panics
   claim Chorus.feel(bowl: bowl, touch: touch) called and Chorus.feel.calls.size == 1
 
+  sounded = @chorus.ring(bowl).pulses + @glides[Int(bowl)]
   @chorus.feel(bowl, touch)
+  jump = within_half(sounded - @chorus.ring(bowl).pulses)
+  @glides[Int(bowl)] = if touch is :strike(_, _) { 0.0 } else { jump }
+}
+
+pub fn Synth.feel_each(edit self, touches: [(Bowl, Touch)]) {
+  claim never panics
+
+  // Each touch is passed on once, to the bowl that it was meant for.
+  claim Synth.feel.calls.size == touches.size
+  claim every sent in touches { Synth.feel(bowl: sent.0, touch: sent.1) called }
+
+  for (bowl, touch) in touches { @feel(bowl, touch) }
+}
+
+// A touch that comes a moment late leaves a pulse out of place, by more the more it changes the
+// rate, and that would add up. So each bowl that has strayed rejoins the picture as it is now.
+pub fn Synth.keep_step(edit self, picture: Chorus) {
+  claim never panics
+  claim before Synth.feel(_, bowl, touch) { identical(touch, :rejoin(picture.ring(bowl))) }
+
+  for bowl in Bowl.all {
+    seen = picture.ring(bowl)
+    gap = within_half(seen.pulses - @chorus.ring(bowl).pulses)
+    if gap.abs() > per_second(seen.rate) * leeway_seconds { @feel(bowl, :rejoin(seen)) }
+  }
 }
 
 // The block's samples alternate between left and right.
@@ -73,8 +115,11 @@ pub fn Synth.fill(edit self, edit block: [F32]) {
   claim terminates
 
   block.fill(0.0)
-  @chorus.advance(F64(block.size / 2) / @sample_rate)
+  seconds = F64(block.size / 2) / @sample_rate
+  @chorus.advance(seconds)
+  for edit glide in @glides { glide *= (-seconds / glide_seconds).exp() }
   for edit voice in @voices {
-    voice.add_to(edit block, blend_of(@chorus.ring(voice.bowl), voice.partial), @sample_rate)
+    goal = blend_of(@chorus.ring(voice.bowl), @glides[Int(voice.bowl)], voice.partial)
+    voice.add_to(edit block, goal, @sample_rate)
   }
 }

@@ -155,3 +155,99 @@ test "no way of playing takes a sample out of range" (steps: List<(Bowl, Playing
     expect block.all(sample => sample.abs() < 1.0)
   }
 }
+
+// The rates are those of a bare bowl, a crawl, Dusk as it starts, the fastest glow and a full heap.
+type Press = strike | still_point | rub | lift | hush | bare | crawl | mended | quick | heap
+
+table touch_of(press: Press) -> Touch {
+  :strike      => :strike(0.9, 0.5)
+  :still_point => :strike(0.9, 0.0)
+  :rub         => :rub(0.75)
+  :lift        => :rub(0.0)
+  :hush        => :hush
+  :bare        => :retune(0)
+  :crawl       => :retune(10)
+  :mended      => :retune(372)
+  :quick       => :retune(1800)
+  :heap        => :retune(12_960)
+}
+
+// Dusk's sound and its picture. Time passes in blocks of 8 ms.
+data Duet { synth: Synth = Synth(Chorus(), F64(sample_rate)), picture: Chorus = Chorus() }
+
+// Returns the strength of Dusk's lowest note after each block, out of 1.
+fn Duet.pass(edit self, blocks: Int) -> ignorable List<F64> {
+  var block = List.filled(256, F32(0.0)), strengths = List<F64>()
+  for _ in 0..blocks {
+    @picture.advance(0.008)
+    @synth.fill(edit block)
+    blend = @synth.voices[0].blend
+    strengths.push(blend.sine.hypot(blend.cosine) / volume)
+  }
+
+  strengths
+}
+
+fn Duet.press(edit self, press: Press, late_by: Int = 0) {
+  @picture.feel(:dusk, touch_of(press))
+  @pass(late_by)
+  @synth.feel(:dusk, touch_of(press))
+  @synth.keep_step(@picture)
+}
+
+// One of the two may die away before the other, and then there's no pulse to time.
+fn Duet.is_in_step(edit self) -> Bool {
+  @pass(40)
+  (seen, heard) = (@picture.ring(:dusk), @synth.chorus.ring(:dusk))
+  if not seen.is_sounding() or not heard.is_sounding() { return true }
+  off = (heard.pulses + @synth.glides[0] - seen.pulses).floor_mod(1.0)
+  min(off, 1.0 - off) <= 0.05 * F64(seen.rate) / 600.0 + 0.001
+}
+
+type Lateness = Int where 0 <= it <= 20
+type Presses = List<(Press, Lateness, Lateness)> where it.size <= 16
+
+test "however late each press is heard, a pulse ends up within 0.05 s of the picture's" (
+  presses: Presses,
+) {
+  var duet = Duet {}
+  for press in [Press.mended, :rub] { duet.press(press) }
+  for (press, late_by, pause) in presses {
+    duet.press(press, late_by: late_by)
+    duet.pass(pause)
+  }
+
+  expect duet.is_in_step()
+}
+
+// One of these rubs comes just before the picture falls silent, and just after the sound has.
+test "a bowl that's rubbed just as Hush silences it is in step" {
+  var duet = Duet {}
+  for press in [Press.mended, :strike, :rub] { duet.press(press) }
+  duet.pass(240)
+  duet.press(:hush)
+  duet.pass(each(70..80))
+  duet.press(:rub, late_by: 2)
+  expect duet.is_in_step()
+}
+
+// A jump between a dip and a swell would be 0.75.
+test "a singing bowl glides into step, wherever in a pulse its gold changes" {
+  var duet = Duet {}
+  for press in [Press.heap, :rub] { duet.press(press) }
+  duet.pass(400 + each(0..6))
+  duet.picture.feel(:dusk, :retune(each(0, 372)))
+  before = duet.pass(each(1..6)).last() else 0.0
+  duet.synth.feel(:dusk, :retune(duet.picture.ring(:dusk).rate))
+  duet.synth.keep_step(duet.picture)
+  strengths = [before] + duet.pass(40)
+  for i in 1..strengths.size { expect (strengths[i] - strengths[i - 1]).abs() < 0.25 }
+  expect duet.is_in_step()
+}
+
+test "a touch that's only a little late leaves the sound as it is" {
+  var duet = Duet {}
+  duet.press(:mended)
+  duet.press(:strike, late_by: 3)
+  expect duet.synth.chorus.ring(:dusk).pulses == 0.0 and duet.synth.glides[0] == 0.0
+}
