@@ -125,8 +125,12 @@ class Page {
     }, selector);
   }
 
-  async click(selector, { button = "left", holding } = {}) {
-    const click = { ...(await this.middleOf(selector)), button, modifiers: modifierBits[holding], clickCount: 1 };
+  async click(selector, options) {
+    await this.clickAt(await this.middleOf(selector), options);
+  }
+
+  async clickAt(point, { button = "left", holding, clickCount = 1 } = {}) {
+    const click = { ...point, button, modifiers: modifierBits[holding], clickCount };
     for (const type of ["mousePressed", "mouseReleased"]) {
       await this.send("Input.dispatchMouseEvent", { type, ...click });
     }
