@@ -3,6 +3,7 @@ import widgets/dialog
 import widgets/shortcuts { Command }
 import ./bench
 import ./bowls { Bowl }
+import ./double_press
 import ./gold { Tool }
 import ./player
 
@@ -34,7 +35,12 @@ pub fn run(shortcut: Shortcut) {
 }
 
 pub view Help(on.close) {
-  <dialog.Dialog class="help" aria-label="How it works" on.close={on.close()}>
+  <dialog.Dialog
+    class="help"
+    aria-label="How it works"
+    on.pointerdown={double_press.note_press_on_dialog(event)}
+    on.close={on.close()}
+  >
     <header>
       <h2>"How it works"</h2>
       <button class="small" on.click={on.close()}>"Close"</button>
