@@ -99,3 +99,12 @@ test "at 1280 by 800, the bowls, the ribbons and the pot fit without scrolling" 
   expect bottom(tab.bounding_box(css("main"))) <= 800.0 and tab.count(css(".ribbons .ribbon")) == 3
   expect not tab.overflows_horizontally(css("html"))
 }
+
+test "in a short window, Tab brings Dusk's suggestion out from behind the bar" {
+  tab = open_tab("/")
+  tab.resize(1280, 480)
+  for _ in 0..4 { tab.press("tab") }
+  suggestion = css(".dusk .advice button")
+  expect tab.is_focused(suggestion)
+  expect bottom(tab.bounding_box(suggestion)) <= tab.bounding_box(css(".pot")).y
+}
