@@ -20,6 +20,7 @@ import ./shelf
 import ./speaker { BrowserLoudspeakers, Loudspeakers }
 import ./station { Station }
 import ./synth
+import ./tabbing
 
 with Loudspeakers = BrowserLoudspeakers {}
 
@@ -54,6 +55,7 @@ view Page() {
   <main
     class="dark"
     on.keydown={
+      if event.key == "Tab" { tabbing.follow() }
       if @keys.press(event, help.commands) is some(shortcut) and not event.repeat {
         help.run(shortcut)
       }

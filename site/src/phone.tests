@@ -117,7 +117,8 @@ fn overlap(a: BoundingBox, b: BoundingBox) -> Bool {
 
 fn is_focus_in_sight(tab: BrowserTab, height: Int) -> Bool {
   box = tab.bounding_box(css(":focus"))
-  covers = tab.bounding_boxes(css(".lone, .pot:not(:focus-within)"))
+  possible = css(".lone, .pot:not(:focus-within)")
+  covers = if tab.count(possible) == 0 { [] } else { tab.bounding_boxes(possible) }
   box.y > -1.0 and bottom(box) < F64(height + 1) and not covers.any(cover => overlap(box, cover))
 }
 
