@@ -419,3 +419,16 @@ test "two tabs that keep, remove, bring back, paint, choose and undo agree with 
     seen.click("Close")
   }
 }
+
+test "Remove's warning lies wholly below its question, and Cancel leaves the tuning" {
+  name = "A long name of thirty letters."
+  tab = open_tab("/")
+  tab.resize(each(1280, 390), 800)
+  keep_as(tab, name)
+  for step in ["Shelf", "Remove {name}"] { tab.click(step) }
+  question = tab.bounding_box(css("h2", text: "Remove “{name}” from the shelf?"))
+  expect tab.bounding_box(css("p", text: "Undo won't bring it back.")).y
+    >= question.y + question.height
+  for step in ["Cancel", "Close"] { tab.click(step) }
+  expect names(tab) == [name]
+}
