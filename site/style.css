@@ -10,8 +10,8 @@
 
 body { min-height: 100dvh; overflow-x: clip; background: radial-gradient(90% 60% at 50% 28%, #26201b, #0e0c0b) #0e0c0b; }
 html { overflow-x: clip; }
-h1, h2 { margin: 0; font-family: var(--font-heading); font-weight: 400; letter-spacing: 0.01em; }
-h1 { font-size: 1.9rem; color: var(--gold); }
+h1, h2 { font-family: var(--font-heading); font-weight: 400; letter-spacing: 0.01em; }
+h1 { margin: 0; font-size: 1.9rem; color: var(--gold); }
 
 /* Each bowl has its size, its metal, and a tint for its words and drawings. */
 .dusk { --size: 1; --metal: #6b4630; --metal-light: #d9a579; --metal-dark: #170c07; --tint: #eeb48a; }
@@ -23,7 +23,8 @@ main > header { z-index: 1; display: flex; gap: 0.6rem 1.5rem; align-items: cent
 main > header .row { flex: none; max-width: 100%; }
 
 dialog > header { display: flex; gap: 1rem; align-items: center; justify-content: space-between; }
-dialog > header h2 { font-size: 1.5rem; color: var(--gold); }
+dialog > header h2 { margin: 0; font-size: 1.5rem; color: var(--gold); }
+.confirm h2 { overflow-wrap: anywhere; }
 
 .lead { display: grid; color: var(--muted-foreground); }
 .lead p { grid-area: 1 / 1; margin: 0; }

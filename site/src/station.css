@@ -12,7 +12,7 @@
 @media (max-width: 740px) { .picture { margin-top: 0; } }
 
 hgroup { display: flex; flex-wrap: wrap; gap: 0 0.6rem; align-items: baseline; justify-content: center; }
-h2 { font-size: 1.35rem; color: var(--tint); }
+h2 { margin: 0; font-size: 1.35rem; color: var(--tint); }
 p { margin: 0; color: var(--muted-foreground); font-size: 0.85rem; font-variant-numeric: tabular-nums; }
 .rate strong { font: 1.5rem/1 var(--font-heading); font-variant-numeric: lining-nums tabular-nums; color: var(--foreground); }
 
