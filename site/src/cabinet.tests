@@ -5,8 +5,9 @@ import ./advice { advise }
 import ./bowls { Bowl }
 import ./gold { Dab, Gold, Move }
 import ./helpers {
-  captions, compose, heaped_on_dusk, keep_as, keep_gold, names, only_caption_is, open_with_seven,
-  outer_spot, pot, press, rates, second_spot, seven, shelve, targets, third_spot, tuned_to,
+  captions, compose, follow_suggestions, heaped_on_dusk, keep_as, keep_gold, names, only_caption_is,
+  open_with_seven, outer_spot, pot, press, rates, second_spot, seven, shelve, targets, third_spot,
+  tuned_to,
 }
 import ./rhythms { Preset, Rhythm }
 import ./tunings { Tuning }
@@ -84,6 +85,17 @@ test "there's nothing to undo if nothing changed, though the dabs were painted i
   expect marked(tab) == ["Two"]
   bring_back(tab, "Two")
   expect tab.is_disabled("Undo")
+}
+
+test "a tuning that's in time sings when it's brought back, though it's on the bowls already" {
+  set_time_limit(120s)
+  tab = open_tab("/")
+  _ = follow_suggestions(tab)
+  keep_as(tab, "Mine")
+  tab.reload()
+  expect captions(tab).is_empty()
+  bring_back(tab, "Mine")
+  expect captions(tab) == ["Singing", "Singing", "Singing"] and tab.is_disabled("Undo")
 }
 
 test "bringing back only a rhythm is a step of Undo" {

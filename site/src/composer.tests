@@ -75,6 +75,17 @@ test "the settings start from the chosen rhythm, and show their targets" {
   expect fields.map(field => tab.value(role(:field, field))) == ["3", "4", "5", "20"]
 }
 
+test "the dialog keeps what was typed when the window becomes a phone's, and gains the six" {
+  tab = open_tab("/")
+  tab.click(css(".compose"))
+  tab.type(role(:field, "Tide"), "7")
+  expect tab.name_of(role(:dialog)) == "Your own rhythm" and tab.count(css(".presets button")) == 0
+  tab.resize(390, 844)
+  expect tab.name_of(role(:dialog)) == "Rhythms" and tab.texts(css("dialog h2")) == ["Rhythms"]
+  expect tab.count(css(".presets button")) == 6
+  expect tab.texts(css(".targets")) == ["The targets are 48, 168 and 96 pulses a minute."]
+}
+
 test "typing a setting plays no bowl" {
   tab = open_tab("/")
   tab.click(css(".compose"))

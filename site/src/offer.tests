@@ -250,3 +250,38 @@ test "an offer warns exactly when taking it would lose the gold for good" {
 
   expect was_warned == is_lost
 }
+
+test "an offer outlasts a click outside it, and Escape closes the shelf in front of it first" {
+  set_time_limit(120s)
+  tab = open_tab("/")
+  tab.click(css(".dusk .advice button"))
+  expect rates(tab)[0] == "48.1" and pot(tab) == 85
+  tab.visit(sevens_link)
+  tab.type("Name", "Half")
+  tab.point_at(css(".offer"), -100.0, 100.0)
+  tab.pointer_down()
+  tab.pointer_up()
+  tab.click("Keep mine first")
+  expect tab.count(css(".cabinet")) == 1
+  tab.press("escape")
+  expect tab.count(css(".cabinet")) == 0 and tab.value("Name") == "Half" and warns(tab)
+  tab.press("escape")
+  expect tab.count(css("dialog")) == 0 and rates(tab) == ["48.1", "18.0", "21.0"]
+}
+
+test "an offer warns of one bowl of a kept tuning, but not of all three under another rhythm" {
+  set_time_limit(120s)
+  tab = open_tab(sevens_link)
+  for step in ["Keep", "Shelf", "Bring back Seven's Tide", "Close"] { tab.click(step) }
+  expect rates(tab) == ["37.2", "60.2", "21.0"] and pot(tab) == 82
+  tab.visit(sevens_link)
+  expect warns(tab)
+  for step in ["Decline", "Shelf", "Bring back Seven's Dusk", "Bring back Seven's Frost", "Close"] {
+    tab.click(step)
+  }
+
+  expect rates(tab) == ["36.1", "60.2", "84.0"] and pot(tab) == 77
+  tab.visit(sevens_link)
+  expect not warns(tab) and not tab.is_visible("On the bowls")
+  expect targets(tab) == ["48", "72", "96"]
+}

@@ -93,6 +93,18 @@ test "a phone's ribbons are the same ones, each with its own bowl" {
   expect tab.count(css(".ribbon")) == 3 and tab.count(css(".station.dusk .gilded")) == 1
 }
 
+test "a window is a phone's if it's up to 740 wide, or up to 500 high" {
+  (width, height, is_a_phone) =
+    each((740, 800, true), (1280, 500, true), (741, 800, false), (1280, 501, false))
+  tab = open_tab("/")
+  tab.resize(width, height)
+  expect tab.count(css(".ribbon")) == 3
+  expect tab.count(css(if is_a_phone { ".station .ribbon" } else { ".ribbons .ribbon" })) == 3
+  expect tab.texts(css(".pot .openers button"))
+    == if is_a_phone { ["Rhythms", "Shelf"] } else { [] }
+  expect bottom(tab.bounding_box(css(".pot"))).is_near(F64(height), 1.0) == is_a_phone
+}
+
 test "at 1280 by 800, the bowls, the ribbons and the pot fit without scrolling" {
   tab = open_tab("/")
   if each(true, false) { compose(tab, "9", "9", "9", "20") }

@@ -1,5 +1,5 @@
 import test_tabs { css, open_tab, wait }
-import ./helpers { captions, only_caption_is }
+import ./helpers { captions, follow_suggestions, only_caption_is, pot, rates }
 
 with test_tabs
 
@@ -52,4 +52,23 @@ test "a dab taps its own bowl, so that the new pulse is heard" {
   tab = open_tab("/")
   tab.click(css(".{bowl.name} .advice button"))
   expect only_caption_is(tab, bowl, "Two pitches, beating")
+}
+
+test "bowls that come back into time by a choice of rhythm, or by Undo, make no sound" {
+  set_time_limit(120s)
+  tab = open_tab("/")
+  tab.set_frame_rate(4)
+  _ = follow_suggestions(tab)
+  expect rates(tab) == ["48.1", "72.2", "95.8"] and pot(tab) == 73
+  tab.click("Hush")
+  wait(1s)
+  for step in ["Rain, 4 : 5 : 6", "Lilt, 2 : 3 : 4, found", "Scrape Tide bare"] {
+    tab.click(step)
+    expect captions(tab).is_empty() and tab.is_disabled("Hush")
+  }
+
+  expect rates(tab)[1] == "0.0" and pot(tab) == 85
+  tab.click("Undo")
+  expect tab.is_visible("The bowls have fallen into rhythm: Lilt, 2 : 3 : 4. You've found 1 of 6.")
+  expect captions(tab).is_empty() and tab.is_disabled("Hush")
 }
