@@ -70,3 +70,16 @@ for (const [what, hinder] of Object.entries(hindrances)) {
       }
     }));
 }
+
+test("a bowl stays in step if the sound stalls while another's touch is waiting to be sent", () =>
+  visit(`${device()} ${delayOf(0)} (${answerLate})();`, async (page) => {
+    await page.click(button("Rub Dusk"));
+    await untilAudible(page);
+    await page.run(() => (window.isBusy = true));
+    for (const key of ["s", "d"]) await page.press(key);
+    await sleep(100);
+    await page.stallSound(300);
+    await page.run(() => (window.isBusy = false));
+    await record(page, 1);
+    await assertInStep(page, "Dusk");
+  }));

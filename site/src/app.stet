@@ -8,6 +8,7 @@ import ./bowls { Bowl }
 import ./cabinet { Cabinet }
 import ./chooser { RhythmChooser }
 import ./composer { Composer }
+import ./conductor
 import ./help { Help }
 import ./offer { Offer }
 import ./phone
@@ -25,9 +26,9 @@ import ./tabbing
 with Loudspeakers = BrowserLoudspeakers {}
 
 // Neither the sound nor the picture is touched behind the other's back.
-claim never uses speaker.send except [player.feel]
-claim never uses ringing.Chorus.feel except [player.feel, synth.Synth.feel]
-claim never uses synth.Synth.feel except [synth.Synth.feel_each, synth.Synth.keep_step]
+claim never uses conductor.send except [conductor.feel]
+claim never uses ringing.Chorus.feel except [conductor.feel, synth.Synth.feel]
+claim never uses synth.Synth.feel except [synth.Synth.feel_each, synth.Synth.rejoin_strays]
 
 // The shelf's three functions are the only ones that write to storage, apart from the bench's
 // slots.
@@ -73,7 +74,7 @@ view Page() {
           <Icon name={icons.play}/>
           "Play all three"
         </button>
-        <button disabled={not player.chorus.is_sounding()} on.click={player.hush()}>
+        <button disabled={not conductor.chorus.is_sounding()} on.click={player.hush()}>
           <Icon name={icons.hand}/>
           "Hush"
         </button>

@@ -1,8 +1,8 @@
 // The light that a sounding bowl gives off. It's redrawn at every frame, so it has its own layers.
 import math { tau }
 import ./bowls { Bowl }
+import ./conductor
 import ./perspective { path, place, rim_x, rim_y, view_box }
-import ./player
 import ./pulse { per_second }
 import ./ringing { Ring }
 
@@ -42,11 +42,11 @@ fn blur_of_rim(ring: Ring, heavy_side: F64) -> Text {
 }
 
 pub view Halo(bowl: Bowl) {
-  <div class="halo" style.opacity={brightness(player.heard.ring(bowl)).round_to(2)}></div>
+  <div class="halo" style.opacity={brightness(conductor.heard.ring(bowl)).round_to(2)}></div>
 }
 
 pub view Motion(bowl: Bowl, heavy_side: F64) {
-  live ring = player.heard.ring(bowl)
+  live ring = conductor.heard.ring(bowl)
 
   <div class="glow" style.opacity={brightness(@ring).round_to(2)}></div>
   <svg class="layer motion" viewBox={view_box} aria-hidden="true">

@@ -1,85 +1,22 @@
-// What the player does to make the bowls sound, and how they're ringing now.
+// What the player does to make the bowls sound.
 import ./bench
 import ./bowls { Bowl }
+import ./conductor { feel }
 import ./gold { Move }
 import ./pulse
-import ./ringing { Chorus, Touch }
-import ./speaker { Loudspeakers }
-import ./trail { Trail }
+import ./ringing { Touch }
+import ./speaker
 import ./tunings { Tuning }
 
 const full_force = 0.9
 const light_tap = 0.45
 const steady_rub = 0.75
 const both_alike = 0.5
-const brief_stall = 30ms
-
-// The controls and captions go by `chorus`, which answers a touch at once. Every pulse is drawn
-// from `heard`, which is as far behind that as the loudspeakers are.
-pub var chorus = Chorus()
-pub var heard = Chorus()
-var last_moved = Clock.monotonic()
-var trail = Trail(@last_moved)
-var last_touched = @last_moved
-var time_waited = 0s
-var stalls_with_a_touch = 0
-
-// A hidden tab has no frames but still has sound, so the whole gap counts. If the sound has
-// stalled, the chorus waits for it.
-fn catch_up() {
-  lost = Loudspeakers.time_lost()
-  now = Clock.monotonic() - lost
-  if now < @last_moved { return }
-
-  // A stall is known only when it's over, so the chorus ran on for that long before it waited.
-  stalled_at = @last_moved - (lost - @time_waited)
-  if @last_touched > stalled_at + brief_stall { @stalls_with_a_touch += 1 }
-  @time_waited = lost
-  @chorus.advance((now - @last_moved).float_seconds())
-  @last_moved = now
-}
-
-fn listen() {
-  @heard = @trail.follow_to(@last_moved - Loudspeakers.delay())
-}
-
-task animate {
-  run while @chorus.is_sounding() or @heard.is_sounding() or @trail.has_more()
-
-  loop {
-    _ = await Window.next_frame()
-    catch_up()
-    listen()
-  }
-}
 
 task follow_the_gold {
   restart on bench.gold
 
   for bowl in Bowl.all { feel(bowl, :retune(bench.gold.rate(bowl))) }
-}
-
-// The picture goes on while the sound is loading or has been taken away, so the sound falls behind.
-// A touch during a stall puts it ahead instead, once the picture has waited.
-task bring_the_sound_up_to_date {
-  run while speaker.is_playing
-  restart on @stalls_with_a_touch
-
-  catch_up()
-  for bowl in Bowl.all { feel(bowl, :rejoin(@chorus.ring(bowl))) }
-}
-
-fn feel(bowl: Bowl, touch: Touch) {
-  // The speaker is sent each touch that the picture is given, and nothing else.
-  claim speaker.send(bowl: bowl, touch: touch) called and speaker.send.calls.size == 1
-  claim Chorus.feel(bowl: bowl, touch: touch) called and Chorus.feel.calls.size == 1
-
-  catch_up()
-  @chorus.feel(bowl, touch)
-  @last_touched = @last_moved
-  speaker.send(bowl, touch, @chorus)
-  @trail.add(@last_moved, @chorus)
-  listen()
 }
 
 fn sound(bowl: Bowl, touch: Touch) {
@@ -106,7 +43,7 @@ fn rub(bowl: Bowl) {
 }
 
 fn lift_stick(bowl: Bowl) { feel(bowl, :rub(0.0)) }
-pub fn is_rubbed(bowl: Bowl) -> Bool { @chorus.ring(bowl).rubbing > 0.0 }
+pub fn is_rubbed(bowl: Bowl) -> Bool { conductor.chorus.ring(bowl).rubbing > 0.0 }
 
 pub fn toggle_rubbing(bowl: Bowl) {
   if is_rubbed(bowl) { lift_stick(bowl) } else { rub(bowl) }

@@ -3,8 +3,8 @@
 import math { pi }
 import ./bench
 import ./bowls { Bowl }
+import ./conductor
 import ./perspective { Point, path }
-import ./player
 import ./pulse { Rate }
 import ./rhythms { Rhythm, is_in_time }
 
@@ -76,7 +76,7 @@ view Ribbon(bowl: Bowl, row: Int) {
   live rate = bench.gold.rate(bowl)
   live pulses = pulses_shown(@rate, bench.rhythm)
   live beats = bars * bench.rhythm.pulses_a_bar(bowl)
-  live ring = player.heard.ring(bowl)
+  live ring = conductor.heard.ring(bowl)
 
   <g
     class={bowl.name}

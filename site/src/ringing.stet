@@ -1,5 +1,5 @@
 // How the bowls move while they sound. The picture and the synthesizer each keep a Chorus and give
-// it the same touches. Those reach the synthesizer a little late, so it also follows the picture's.
+// it the same touches, and conductor.stet holds the two in step.
 import math { pi }
 import ./bowls { Bowl }
 import ./pulse { Rate, per_second }

@@ -1,17 +1,13 @@
-// Runs the synthesizer on the browser's audio thread, and passes it each touch.
+// Runs the synthesizer on the browser's audio thread, and reports how late its sound is.
 import browser
 import sound
-import ./bowls { Bowl }
-import ./ringing { Chorus, Touch }
+import worker
+import ./ringing { Chorus }
 import ./synth { Synth }
 
 // A browser allows sound only after a click or a key press, so this waits for the first of those.
 var context: AudioContext? = none
-var unheard: List<(Bowl, Touch)> = []
-
-// The picture as the last touch left it.
-var picture = Chorus()
-var touched_at = Clock.monotonic()
+pub live is_switched_on = @context is not none
 
 pub var is_unavailable = false
 
@@ -61,15 +57,6 @@ fn count_time_lost() -> Duration {
   @lost
 }
 
-pub fn send(bowl: Bowl, touch: Touch, picture: Chorus) {
-  // No touch is dropped, changed or put out of order, unless there's no sound at all.
-  claim if not @is_unavailable { identical(@unheard, old @unheard + [(bowl, touch)]) }
-
-  if not @is_unavailable { @unheard.push((bowl, touch)) }
-  @picture = picture
-  @touched_at = Clock.monotonic()
-}
-
 pub fn switch_on() {
   if @context is not none { return }
   if window.supports("AudioContext") { @context = AudioContext() } else { @is_unavailable = true }
@@ -86,19 +73,18 @@ pub action resume() {
   }
 }
 
-task play {
-  run while @context is not none
-
-  audio = @context else return
+// The synthesizer plays for as long as the calling task runs. It's none if it couldn't be loaded.
+pub fn start_synth() -> worker.Kept<Synth>? {
+  audio = try @context
   sample_rate = F64(audio.sample_rate)
-  var (node, kept) = await sound.keep(
+  (node, audio_thread) = await sound.keep(
     audio,
     () => Synth(Chorus(), sample_rate),
     Synth.fill,
     channels: 2,
   ) else {
     @is_unavailable = true
-    return
+    return none
   }
 
   node.connect(audio.destination)
@@ -110,20 +96,5 @@ task play {
     @last_gap = none
   })
 
-  loop {
-    await until not @unheard.is_empty()
-    touches = replace(edit @unheard, [])
-
-    // On a busy page, they've had to wait.
-    var seen_now = copy @picture
-    seen_now.advance((Clock.monotonic() - @touched_at).float_seconds())
-    await kept.run((edit it) => {
-      // The touches are passed on once, and never without a look at the picture afterward.
-      claim Synth.feel_each(touches: touches) called and Synth.feel_each.calls.size == 1
-      claim after Synth.feel_each(_, _) returned _ { Synth.keep_step(picture: seen_now) called }
-
-      it.feel_each(touches)
-      it.keep_step(seen_now)
-    })
-  }
+  audio_thread
 }

@@ -3,6 +3,7 @@ import widgets/toasts
 import ./bench
 import ./bowls { Bowl }
 import ./captions { aim_in_words, sound_in_words }
+import ./conductor
 import ./double_press
 import ./gesture { Aim, Circling, Picture, Stroke }
 import ./gilding { Gilding }
@@ -197,7 +198,7 @@ view Cursor(bowl: Bowl, aim: Aim) {
 }
 
 view Caption(bowl: Bowl, aim: Aim) {
-  live sound = sound_in_words(player.chorus.ring(bowl))
+  live sound = sound_in_words(conductor.chorus.ring(bowl))
   live prospect = aim_in_words(bench.gold, bowl, aim, bench.tool)
 
   <p class="caption" role="status">

@@ -18,7 +18,7 @@ table Partial | ratio: F64 | lasting: F64 | struck: F64 {
 const volume = 0.25
 
 // The sound's clock ticks in blocks, so a smaller gap than this from the picture may not be real.
-const leeway_seconds = 0.03
+pub const leeway = 30ms
 
 // In this time, a pulse that has been moved goes about two thirds of the way to its new place.
 const glide_seconds = 0.04
@@ -98,14 +98,14 @@ pub fn Synth.feel_each(edit self, touches: [(Bowl, Touch)]) {
 
 // A touch that comes a moment late leaves a pulse out of place, by more the more it changes the
 // rate, and that would add up. So each bowl that has strayed rejoins the picture as it is now.
-pub fn Synth.keep_step(edit self, picture: Chorus) {
+pub fn Synth.rejoin_strays(edit self, picture: Chorus) {
   claim never panics
   claim before Synth.feel(_, bowl, touch) { identical(touch, :rejoin(picture.ring(bowl))) }
 
   for bowl in Bowl.all {
     seen = picture.ring(bowl)
     gap = within_half(seen.pulses - @chorus.ring(bowl).pulses)
-    if gap.abs() > per_second(seen.rate) * leeway_seconds { @feel(bowl, :rejoin(seen)) }
+    if gap.abs() > per_second(seen.rate) * leeway.float_seconds() { @feel(bowl, :rejoin(seen)) }
   }
 }
 

@@ -192,7 +192,7 @@ fn Duet.press(edit self, press: Press, late_by: Int = 0) {
   @picture.feel(:dusk, touch_of(press))
   @pass(late_by)
   @synth.feel(:dusk, touch_of(press))
-  @synth.keep_step(@picture)
+  @synth.rejoin_strays(@picture)
 }
 
 // One of the two may die away before the other, and then there's no pulse to time.
@@ -239,7 +239,7 @@ test "a singing bowl glides into step, wherever in a pulse its gold changes" {
   duet.picture.feel(:dusk, :retune(each(0, 372)))
   before = duet.pass(each(1..6)).last() else 0.0
   duet.synth.feel(:dusk, :retune(duet.picture.ring(:dusk).rate))
-  duet.synth.keep_step(duet.picture)
+  duet.synth.rejoin_strays(duet.picture)
   strengths = [before] + duet.pass(40)
   for i in 1..strengths.size { expect (strengths[i] - strengths[i - 1]).abs() < 0.25 }
   expect duet.is_in_step()
