@@ -6,6 +6,7 @@ import ./helpers {
   captions, heaped_on_dusk, keep_gold, outer_spot, point, pot, press, rates, second_spot,
 }
 import ./perspective { place_spot }
+import ./rhythms { Preset }
 
 with test_tabs
 
