@@ -22,6 +22,7 @@ import ./speaker { BrowserLoudspeakers, Loudspeakers }
 import ./station { Station }
 import ./synth
 import ./tabbing
+import ./tools
 
 with Loudspeakers = BrowserLoudspeakers {}
 
@@ -38,7 +39,7 @@ claim never uses Storage.set except [
   shelf.set_aside,
   bench.save,
   bench.choose,
-  bench.want_advice,
+  tools.want_advice,
 ]
 
 // Remove always asks first.

@@ -3,7 +3,7 @@ import storage
 import extra/undo
 import ./advice { Advice, advise }
 import ./bowls { Bowl }
-import ./gold { Gold, Move, Tool }
+import ./gold { Gold, Move }
 import ./rhythms { Rhythm }
 import ./tunings { Tuning }
 import ./work { Step, Work }
@@ -35,21 +35,14 @@ fn hear_other_tab() {
   if @own_gold != @gold { @history.clear() }
 }
 
-pub var tool = Tool.brush
-
-live saved_advice = storage.slot("wants_advice", true)
-
 pub live gold = @saved.value.gold
 pub live rhythm = @saved.value.rhythm
 pub live tuning = Tuning { gold: @gold, rhythm: @rhythm }
 pub live found = @saved.value.found
-pub live wants_advice = @saved_advice.value
 pub live is_in_rhythm = @rhythm.is_kept_by(@gold)
 pub live can_undo = @history.can_undo()
 
 pub fn dismiss_unread_notice() { @has_unread_notice = false }
-pub fn pick_up(tool: Tool) { @tool = tool }
-pub fn want_advice(is_wanted: Bool) { @saved_advice.set(is_wanted) }
 pub fn advice_for(bowl: Bowl) -> Advice { advise(@gold, bowl, @rhythm.target(bowl)) }
 
 pub fn choose(rhythm: Rhythm) {

@@ -1,7 +1,7 @@
 import json
 import random
 import test_tabs { BrowserTab, css, open_blank_tab, open_tab, wait }
-import ./gold { Dab }
+import ./gold { Dab, Tool }
 import ./helpers {
   captions, heaped_on_dusk, keep_gold, outer_spot, point, pot, press, rates, second_spot,
 }

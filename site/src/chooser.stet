@@ -2,6 +2,7 @@
 import icons { Icon }
 import ./bench
 import ./rhythms { Preset }
+import ./tools
 
 pub view RhythmChooser(on.compose) {
   <section class="chooser" aria-label="Rhythm">
@@ -13,8 +14,8 @@ pub view RhythmChooser(on.compose) {
       <input
         type="checkbox"
         role="switch"
-        checked={bench.wants_advice}
-        on.change={bench.want_advice(checked)}
+        checked={tools.wants_advice}
+        on.change={tools.want_advice(checked)}
       />
       "Suggest dabs"
     </label>

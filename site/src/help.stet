@@ -6,6 +6,7 @@ import ./bowls { Bowl }
 import ./double_press
 import ./gold { Tool }
 import ./player
+import ./tools
 
 pub type Shortcut = strike(Bowl) | rub(Bowl) | play_together | hush | pick_up(Tool) | undo
 
@@ -29,7 +30,7 @@ pub fn run(shortcut: Shortcut) {
     :rub(bowl) => player.toggle_rubbing(bowl)
     :play_together => player.play_together()
     :hush => player.hush()
-    :pick_up(tool) => bench.pick_up(tool)
+    :pick_up(tool) => tools.pick_up(tool)
     :undo => bench.undo_last()
   }
 }

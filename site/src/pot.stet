@@ -2,6 +2,7 @@
 import icons { Icon }
 import ./bench
 import ./gold { Gold, all_dabs }
+import ./tools
 
 // Dabs that are each this many degrees from the last pack like the seeds of a sunflower.
 const golden_angle = 137.508
@@ -14,10 +15,10 @@ pub view Pot(children: view()) {
       <p class="count"><strong>{bench.gold.pot}</strong>" of {all_dabs} dabs in the pot"</p>
       children()
       <div class="segmented" role="group" aria-label="Tool">
-        <button aria-pressed={bench.tool == :brush} on.click={bench.pick_up(:brush)}>
+        <button aria-pressed={tools.in_hand == :brush} on.click={tools.pick_up(:brush)}>
           <Icon name={icons.brush}/>"Paint"
         </button>
-        <button aria-pressed={bench.tool == :scraper} on.click={bench.pick_up(:scraper)}>
+        <button aria-pressed={tools.in_hand == :scraper} on.click={tools.pick_up(:scraper)}>
           <Icon name={icons.eraser}/>"Scrape"
         </button>
       </div>

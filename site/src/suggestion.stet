@@ -7,10 +7,11 @@ import ./gold { Move }
 import ./perspective { mark_radius, place_spot }
 import ./player
 import ./pulse { Spot, per_minute }
+import ./tools
 
 // The spot whose mark is there to be pressed. A mark that needs the other tool is hidden.
 pub fn marked_spot(bowl: Bowl) -> Spot? {
-  if bench.wants_advice and bench.advice_for(bowl) is :make(move) and move.tool == bench.tool {
+  if tools.wants_advice and bench.advice_for(bowl) is :make(move) and move.tool == tools.in_hand {
     return move.dab.spot
   }
 
@@ -25,12 +26,12 @@ pub fn accept(move: Move) -> ignorable Bool {
 }
 
 pub view SuggestedSpot(bowl: Bowl) {
-  if bench.wants_advice and bench.advice_for(bowl) is :make(move) {
+  if tools.wants_advice and bench.advice_for(bowl) is :make(move) {
     point = place_spot(move.dab.spot)
     radius = mark_radius(bench.gold.heap(move.dab))
     <g
       class="suggested"
-      class.needs-other-tool={move.tool != bench.tool}
+      class.needs-other-tool={move.tool != tools.in_hand}
       transform="translate({point.x.round()} {point.y.round()})"
     >
       <circle class="beacon" r={radius}/>
@@ -52,7 +53,7 @@ pub view Suggestion(bowl: Bowl) {
   <div class="advice" tabindex="-1">
     match bench.advice_for(bowl) {
       :in_time => <p class="in-time"><Icon name={icons.check}/>"In time"</p>
-      _ if not bench.wants_advice => <p>
+      _ if not tools.wants_advice => <p>
         if bench.gold.rate(bowl) < bench.rhythm.target(bowl) { "Too slow" } else { "Too fast" }
       </p>
       :make(move) => <button on.click={accept(move)}>{offer(move)}</button>

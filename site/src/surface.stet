@@ -13,6 +13,7 @@ import ./player
 import ./pulse { Spot }
 import ./stillness { StillPoints }
 import ./suggestion { SuggestedSpot, marked_spot }
+import ./tools
 
 // Where the player is pointing, with the pointer or with the arrow keys.
 type Hand = over(Point) | stepped_to(Spot) | away
@@ -62,7 +63,7 @@ pub view Surface(bowl: Bowl) {
   // Returns false if the press was for a suggestion that no longer holds, and so is over.
   fn use_tool(tool: Tool, spot: Spot) -> ignorable Bool {
     move = Move { tool, dab: Dab { bowl, spot } }
-    if tool == bench.tool and @picture.marked == spot { return suggestion.accept(move) }
+    if tool == tools.in_hand and @picture.marked == spot { return suggestion.accept(move) }
     if not player.gild(move) {
       toasts.show(match tool {
         :brush => "The pot is empty. Scrape some gold off to use it again."
@@ -81,7 +82,7 @@ pub view Surface(bowl: Bowl) {
   fn press(event: PointerEvent) {
     if @drag is not none and event.id != @pointer { return }
     if double_press.was_meant_for_a_dialog(event) { return }
-    tool = tool_for(event, bench.tool) else return
+    tool = tool_for(event, tools.in_hand) else return
     end_drag()
     @pointer = event.id
     @corner = corner_of(event)
@@ -145,7 +146,7 @@ pub view Surface(bowl: Bowl) {
       ("ArrowRight" | "ArrowDown", _) => step_along_seams(1)
       ("ArrowLeft" | "ArrowUp", _) => step_along_seams(-1)
       ("Enter" | " " | "Backspace" | "Delete", :seam(_)) if event.repeat => {}
-      ("Enter" | " ", :seam(spot)) => use_tool(bench.tool, spot)
+      ("Enter" | " ", :seam(spot)) => use_tool(tools.in_hand, spot)
       ("Enter" | " ", _) => player.strike(bowl)
       ("Backspace" | "Delete", :seam(spot)) => use_tool(:scraper, spot)
       else => return
@@ -184,7 +185,7 @@ view Cursor(bowl: Bowl, aim: Aim) {
     :seam(spot) => {
       point = place_spot(spot)
       radius = heap_radius(bench.gold.heap(Dab { bowl, spot }) + 1) + 3.0
-      <circle class="cursor {bench.tool.name}" cx={point.x} cy={point.y} r={radius}/>
+      <circle class="cursor {tools.in_hand.name}" cx={point.x} cy={point.y} r={radius}/>
     }
     :metal(bearing) => {
       tip = place(bearing, 1.07)
@@ -199,7 +200,7 @@ view Cursor(bowl: Bowl, aim: Aim) {
 
 view Caption(bowl: Bowl, aim: Aim) {
   live sound = sound_in_words(conductor.chorus.ring(bowl))
-  live prospect = aim_in_words(bench.gold, bowl, aim, bench.tool)
+  live prospect = aim_in_words(bench.gold, bowl, aim, tools.in_hand)
 
   <p class="caption" role="status">
     if aim is :seam(_) or @sound.is_empty() { {@prospect} } else { {@sound} }
