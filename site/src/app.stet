@@ -38,7 +38,6 @@ claim never uses Storage.set except [
   shelf.remove,
   shelf.set_aside,
   bench.save,
-  bench.choose,
   tools.want_advice,
 ]
 

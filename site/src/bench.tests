@@ -63,6 +63,14 @@ test "Undo doesn't take back what another tab did a moment ago" {
   expect pot(tab) == 105 and tab.is_disabled("Undo")
 }
 
+test "choosing a rhythm doesn't make another tab's latest gold this tab's to undo" {
+  tab = open_tab("/")
+  press(tab, second_spot)
+  keep_gold(tab, heaped_on_dusk(3), is_heard: false)
+  tab.click("Rain, 4 : 5 : 6")
+  expect pot(tab) == 105 and tab.is_disabled("Undo")
+}
+
 test "Start over can still be undone after another tab has chosen a rhythm" {
   first = open_tab("/")
   second = open_tab("/")

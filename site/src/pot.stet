@@ -2,6 +2,7 @@
 import icons { Icon }
 import ./bench
 import ./gold { Gold, all_dabs }
+import ./history
 import ./tools
 
 // Dabs that are each this many degrees from the last pack like the seeds of a sunflower.
@@ -23,7 +24,7 @@ pub view Pot(children: view()) {
         </button>
       </div>
       <div class="history">
-        <button class="ghost small" disabled={not bench.can_undo} on.click={bench.undo_last()}>
+        <button class="ghost small" disabled={not history.can_undo} on.click={bench.undo_last()}>
           "Undo"
         </button>
         <button

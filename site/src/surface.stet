@@ -8,6 +8,7 @@ import ./double_press
 import ./gesture { Aim, Circling, Picture, Stroke }
 import ./gilding { Gilding }
 import ./gold { Dab, Move, Tool }
+import ./history
 import ./perspective { Point, heap_radius, place, place_spot, view_box }
 import ./player
 import ./pulse { Spot }
@@ -76,7 +77,7 @@ pub view Surface(bowl: Bowl) {
 
   fn end_drag() {
     @drag = none
-    bench.end_stroke(bowl)
+    history.end_stroke(bowl)
   }
 
   fn press(event: PointerEvent) {
@@ -89,7 +90,7 @@ pub view Surface(bowl: Bowl) {
     point = point_of(event)
     @hand = :over(point)
     if @aim is :seam(spot) {
-      bench.begin_stroke(bowl)
+      history.begin_stroke(bowl)
       @drag = :painting(tool, Stroke(bowl, spot, point))
       if not use_tool(tool, spot) { end_drag() }
     } else {
@@ -113,7 +114,7 @@ pub view Surface(bowl: Bowl) {
     point = point_of(event)
     @hand = :over(point)
     allow_for_shift(event)
-    if bench.has_stroke(bowl) and edit @drag is some(:painting(tool, stroke)) {
+    if history.has_stroke(bowl) and edit @drag is some(:painting(tool, stroke)) {
       moves = stroke.move_to(point).map(spot => Move { tool, dab: Dab { bowl, spot } })
       for move in moves { player.gild(move) }
     }
