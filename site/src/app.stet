@@ -17,6 +17,7 @@ import ./pot { Pot }
 import ./rhythms { Preset, Rhythm }
 import ./ribbons { Ribbons }
 import ./ringing
+import ./saving
 import ./shelf
 import ./speaker { BrowserLoudspeakers, Loudspeakers }
 import ./station { Station }
@@ -31,15 +32,17 @@ claim never uses conductor.send except [conductor.feel]
 claim never uses ringing.Chorus.feel except [conductor.feel, synth.Synth.feel]
 claim never uses synth.Synth.feel except [synth.Synth.feel_each, synth.Synth.rejoin_strays]
 
-// The shelf's three functions are the only ones that write to storage, apart from the bench's
-// slots.
+// The shelf's three functions are the only ones that write to storage, apart from those that save
+// the work and "Suggest dabs". Only the bench changes the work.
 claim never uses Storage.set except [
   shelf.keep,
   shelf.remove,
   shelf.set_aside,
-  bench.save,
+  saving.save,
   tools.want_advice,
 ]
+
+claim never uses saving.save except [bench.choose, bench.change_work, bench.undo_last]
 
 // Remove always asks first.
 claim before shelf.remove(_) { dialog.confirm returned true }
@@ -91,10 +94,10 @@ view Page() {
         "This browser won't make sound here, but you can still watch the bowls pulse."
       </p>
     }
-    if bench.has_unread_notice {
+    if saving.has_unread_notice {
       <Notice
         text="Your saved work couldn't be read, and has been set aside."
-        on.dismiss={bench.dismiss_unread_notice()}
+        on.dismiss={saving.dismiss_unread_notice()}
       />
     }
     if shelf.unread_count > 0 {

@@ -8,6 +8,7 @@ import ./cards { Card, KeepForm }
 import ./double_press
 import ./links { Sent }
 import ./player
+import ./saving
 import ./shelf
 import ./tunings { shelf_size, would_lose }
 
@@ -24,7 +25,7 @@ pub view Offer(sent: Sent, on.open_shelf) {
 
   // A tab that was frozen may have missed another's saves.
   task look {
-    bench.look_for_news()
+    saving.look_for_news()
     shelf.look_again()
   }
 
