@@ -26,11 +26,12 @@ pub fn latest_tuning() -> Tuning {
   @tuning
 }
 
-// Makes a change that Undo can take back. Returns false if it changed nothing.
+// Makes a change that Undo can take back. Returns false if it changed nothing. Dabs that are only
+// put in another order count as a change, and Start over can do that.
 fn change_work(change: pure fn(edit Work), brought: Rhythm? = none) -> ignorable Bool {
   before = latest_tuning()
   saving.save(change)
-  if @tuning == before { return false }
+  if @gold.is_listed_as(before.gold) and @rhythm == before.rhythm { return false }
   history.record(Step { before, brought })
   true
 }

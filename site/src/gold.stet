@@ -58,14 +58,24 @@ pub fn Gold.as_mended() -> Gold {
 // How many dabs are heaped on one spot.
 pub fn Gold.heap(self, dab: Dab) -> Int { @dabs.count(it => it == dab) }
 
-// Whether each spot has the same heap in both, whatever order the dabs were painted in.
+// Gold can be the same in two ways. This one, which is what `==` asks too, needs the same dabs in
+// the same order. Undo and Start over go by it, though the player can't see that order.
+pub fn Gold.is_listed_as(self, other: Gold) -> Bool {
+  claim result == (self == other)
+  claim if result { @lies_as(other) }
+
+  @dabs == other.dabs
+}
+
+// This one needs only the same heap on each spot, whatever order the dabs were painted in. The
+// shelf, Bring back and a link's offer go by it.
 pub fn Gold.lies_as(self, other: Gold) -> Bool {
   claim result == every dab: Dab { @heap(dab) == other.heap(dab) }
 
   (@dabs + other.dabs).all(dab => @heap(dab) == other.heap(dab))
 }
 
-// The same, for the spots of just one bowl.
+// As `lies_as`, for the spots of just one bowl.
 pub fn Gold.lies_as_on(self, bowl: Bowl, other: Gold) -> Bool {
   claim result == every dab: Dab { dab.bowl != bowl or @heap(dab) == other.heap(dab) }
 
@@ -183,7 +193,7 @@ pub fn Gold.copy_bowl(edit self, bowl: Bowl, source: Gold) {
 
   if @lies_as_on(bowl, source) or @shortfall(bowl, source) > 0 { return }
 
-  // The mender's dabs go bowl by bowl too, so Start over knows them when they've come back.
+  // The mender's dabs go bowl by bowl too, so once they're back, they're listed as at first.
   @dabs = @dabs.filter(dab => Int(dab.bowl) < Int(bowl))
     + source.dabs.filter(dab => dab.bowl == bowl)
     + @dabs.filter(dab => Int(dab.bowl) > Int(bowl))

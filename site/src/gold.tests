@@ -60,6 +60,13 @@ test "a bowl is copied if that takes the last dab, but not if it takes one more"
   expect with_bowl(mended, :dusk, heaped_on(:dusk, 94)) == mended
 }
 
+test "gold that was painted in another order lies the same way, but isn't listed the same way" {
+  paint_next = Move { tool: :brush, dab: Dab { bowl: :dusk, spot: Bowl.dusk.spots()[1] } }
+  ours = Gold().after(paint_rim).after(paint_next)
+  theirs = Gold().after(paint_next).after(paint_rim)
+  expect ours.lies_as(theirs) and not ours.is_listed_as(theirs) and ours.is_listed_as(ours)
+}
+
 test "a bowl that was painted in another order lies the same way, and is left alone" {
   paint_next = Move { tool: :brush, dab: Dab { bowl: :dusk, spot: Bowl.dusk.spots()[1] } }
   ours = heaped_on(:tide, 1).after(paint_rim).after(paint_next)

@@ -44,7 +44,9 @@ var own_gold: Gold? = none
 
 pub fn note_own_save(gold: Gold) { @own_gold = gold }
 
-// Undo mustn't take back what another tab did to the gold. Its other changes are no threat.
+// Undo mustn't take back what another tab did to the gold, even if that only put the dabs in
+// another order. Its other changes are no threat.
 pub fn hear_other_tab(gold: Gold) {
-  if @own_gold != gold { @steps.clear() }
+  is_ours = @own_gold is some(own) and own.is_listed_as(gold)
+  if not is_ours { @steps.clear() }
 }

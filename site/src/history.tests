@@ -233,3 +233,24 @@ test "a press that moves no gold leaves nothing to undo" {
   if button == "Scrape" { press(tab, second_spot) }
   expect pot(tab) == latest.pot and tab.is_disabled("Undo")
 }
+
+fn reordered(gold: Gold) -> Gold {
+  Gold.of(gold.dabs.reversed()) else panic("those are the same dabs")
+}
+
+test "Start over is a step of Undo if the starting gold was painted in another order" {
+  tab = open_tab("/")
+  keep_gold(tab, reordered(Gold.as_mended()))
+  tab.click("Start over")
+  expect tab.is_disabled("Start over")
+  tab.click("Undo")
+  expect rates(tab) == ["37.2", "18.0", "21.0"] and tab.is_enabled("Start over")
+}
+
+test "there's nothing to undo once another tab has put the dabs in another order" {
+  tab = open_tab("/")
+  tab.click("Scrape Dusk bare")
+  expect tab.is_enabled("Undo")
+  keep_gold(tab, reordered(saved_work(tab).gold))
+  expect tab.is_disabled("Undo")
+}

@@ -10,6 +10,9 @@ const golden_angle = 137.508
 
 // On a phone this is the bar at the bottom, and `children` are its other buttons.
 pub view Pot(children: view()) {
+  // The starting heaps aren't enough, if their dabs were painted in another order.
+  live is_untouched = bench.gold.is_listed_as(Gold.as_mended())
+
   <section class="pot" aria-label="Gold">
     <Dish dabs={bench.gold.pot}/>
     <div class="tools">
@@ -27,11 +30,7 @@ pub view Pot(children: view()) {
         <button class="ghost small" disabled={not history.can_undo} on.click={bench.undo_last()}>
           "Undo"
         </button>
-        <button
-          class="ghost small"
-          disabled={bench.gold == Gold.as_mended()}
-          on.click={bench.start_over()}
-        >
+        <button class="ghost small" disabled={@is_untouched} on.click={bench.start_over()}>
           "Start over"
         </button>
       </div>
