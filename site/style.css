@@ -22,8 +22,6 @@ main { display: grid; grid-template-columns: minmax(0, 1fr); gap: 0.5rem; align-
 main > header { z-index: 1; display: flex; gap: 0.6rem 1.5rem; align-items: center; justify-content: space-between; }
 main > header .row { flex: none; max-width: 100%; }
 
-dialog > header { display: flex; gap: 1rem; align-items: center; justify-content: space-between; }
-dialog > header h2 { margin: 0; font-size: 1.5rem; color: var(--gold); }
 .confirm h2 { overflow-wrap: anywhere; }
 
 .lead { display: grid; color: var(--muted-foreground); }

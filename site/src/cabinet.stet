@@ -5,8 +5,8 @@ import widgets/toasts
 import ./bench
 import ./bowls { Bowl }
 import ./cards { Card, Figures, KeepForm }
-import ./double_press
 import ./links { Sent }
+import ./modal
 import ./offer
 import ./player
 import ./shelf { Shelved }
@@ -18,17 +18,7 @@ pub view Cabinet(on.close) {
   // A tab that was frozen may have missed another's saves.
   task look { shelf.look_again() }
 
-  <dialog.Sheet
-    side={:right}
-    class="cabinet"
-    aria-label="Shelf"
-    on.pointerdown={double_press.note_press_on_dialog(event)}
-    on.close={on.close()}
-  >
-    <header>
-      <h2>"Shelf"</h2>
-      <button class="small" on.click={on.close()}>"Close"</button>
-    </header>
+  <modal.Sheet class="cabinet" title="Shelf" on.close={on.close()}>
     <section class="present" aria-label="On the bowls now">
       <small>"On the bowls now"</small>
       <Figures tuning={bench.tuning}/>
@@ -44,7 +34,7 @@ pub view Cabinet(on.close) {
     <ul tabindex="-1">
       for shelved in shelf.all { <Row shelved={shelved} last_linked={edit @last_linked}/> }
     </ul>
-  </dialog.Sheet>
+  </modal.Sheet>
 }
 
 // `last_linked` is the key of the only row whose link is on show.

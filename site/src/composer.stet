@@ -1,31 +1,21 @@
 // The dialog in which to set a rhythm of one's own. On a phone it has the six as well.
-import widgets/dialog
 import ./bench
 import ./bowls { Bowl }
 import ./chooser { PresetButtons }
 import ./composing { Flaw, Settings }
-import ./double_press
+import ./modal
 import ./phone
 
 pub view Composer(on.close) {
   live title = if phone.is_in_use { "Rhythms" } else { "Your own rhythm" }
 
-  <dialog.Dialog
-    class="composer"
-    aria-label={@title}
-    on.pointerdown={double_press.note_press_on_dialog(event)}
-    on.close={on.close()}
-  >
-    <header>
-      <h2>{@title}</h2>
-      <button class="small" on.click={on.close()}>"Close"</button>
-    </header>
+  <modal.Dialog class="composer" title={@title} on.close={on.close()}>
     if phone.is_in_use {
       <div class="presets"><PresetButtons on.choose={on.close()}/></div>
       <h3>"Or your own"</h3>
     }
     <SettingsForm on.set={on.close()}/>
-  </dialog.Dialog>
+  </modal.Dialog>
 }
 
 fn targets_in_words(settings: Settings) -> Text {

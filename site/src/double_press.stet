@@ -1,5 +1,6 @@
 // The first half of a double click may close a dialog, and the second then lands on a bowl. Stet
-// drops one that lands on a button. A press never leaves its dialog, so each has to note its own.
+// drops one that lands on a button. A press never leaves its dialog, so modal.stet has each note
+// its own.
 import ./perspective { Point }
 
 const longest_gap_ms = 500.0

@@ -1,10 +1,9 @@
 // The page's keys, and the dialog that explains it.
-import widgets/dialog
 import widgets/shortcuts { Command }
 import ./bench
 import ./bowls { Bowl }
-import ./double_press
 import ./gold { Tool }
+import ./modal
 import ./player
 import ./tools
 
@@ -36,16 +35,7 @@ pub fn run(shortcut: Shortcut) {
 }
 
 pub view Help(on.close) {
-  <dialog.Dialog
-    class="help"
-    aria-label="How it works"
-    on.pointerdown={double_press.note_press_on_dialog(event)}
-    on.close={on.close()}
-  >
-    <header>
-      <h2>"How it works"</h2>
-      <button class="small" on.click={on.close()}>"Close"</button>
-    </header>
+  <modal.Dialog class="help" title="How it works" on.close={on.close()}>
     <p>
       <strong>"The pulse. "</strong>
       "An even bowl has one pitch. Gold splits it in two, a hair apart, and they beat against each other."
@@ -104,5 +94,5 @@ pub view Help(on.close) {
     <small>
       "Tab to a bowl, and the arrow keys move along its seams. Enter uses the tool there, and Delete scrapes."
     </small>
-  </dialog.Dialog>
+  </modal.Dialog>
 }

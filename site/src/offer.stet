@@ -1,12 +1,11 @@
 // Offers the tuning that's in the page's address. It stays there until the visitor has chosen.
 import browser
 import router
-import widgets/dialog
 import widgets/toasts
 import ./bench
 import ./cards { Card, KeepForm }
-import ./double_press
 import ./links { Sent }
+import ./modal
 import ./player
 import ./saving
 import ./shelf
@@ -29,16 +28,7 @@ pub view Offer(sent: Sent, on.open_shelf) {
     shelf.look_again()
   }
 
-  <dialog.AlertDialog
-    class="offer"
-    aria-label="A tuning for you"
-    on.pointerdown={double_press.note_press_on_dialog(event)}
-    on.close={forget_link()}
-  >
-    <header>
-      <h2>"A tuning for you"</h2>
-      <button class="small" on.click={forget_link()}>"Decline"</button>
-    </header>
+  <modal.Question class="offer" title="A tuning for you" on.decline={forget_link()}>
     <Card name={sent.name} tuning={sent.tuning}></Card>
     if @is_at_risk {
       <div class="alert warning">
@@ -70,5 +60,5 @@ pub view Offer(sent: Sent, on.open_shelf) {
     if shelf.all.size >= shelf_size {
       <button class="ghost small" on.click={on.open_shelf()}>"Make room on the shelf"</button>
     }
-  </dialog.AlertDialog>
+  </modal.Question>
 }
