@@ -29,9 +29,10 @@ main > header .row { flex: none; max-width: 100%; }
 .lead.found { color: var(--gold); }
 .lead.found .instructions { visibility: hidden; }
 
-.unread { display: flex; gap: 1rem; align-items: center; justify-content: space-between; }
-.unread p { margin: 0; }
-.unread button { flex: none; }
+/* An alert that has its words on one side and a button on the other. */
+.with-button { display: flex; gap: 1rem; align-items: center; justify-content: space-between; }
+.with-button p { margin: 0; }
+.with-button button { flex: none; }
 
 .stations { display: grid; grid-template-columns: repeat(3, 1fr); gap: 1rem; }
 .workbench { display: grid; grid-template-columns: 20rem 1fr auto; gap: 1.25rem 2rem; align-items: center; margin-top: 0.6rem; padding-top: 1.1rem; border-top: 1px solid var(--line); }

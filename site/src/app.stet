@@ -5,12 +5,11 @@ import widgets/shortcuts
 import widgets/toasts
 import ./bench
 import ./bowls { Bowl }
-import ./cabinet { Cabinet }
 import ./chooser { RhythmChooser }
-import ./composer { Composer }
 import ./conductor
-import ./help { Help }
-import ./offer { Offer }
+import ./dialogs { Dialogs }
+import ./help
+import ./notices { Notices }
 import ./phone
 import ./player
 import ./pot { Pot }
@@ -49,12 +48,6 @@ claim before shelf.remove(_) { dialog.confirm returned true }
 
 view Page() {
   var keys = shortcuts.Listener()
-  var shows_help = false
-  var shows_composer = false
-  var shows_shelf = false
-
-  // The dialog that was opened last is in front, so an offer opens the shelf anew each time.
-  var shelf_openings = 0
 
   <main
     class="dark"
@@ -82,81 +75,32 @@ view Page() {
           "Hush"
         </button>
         if not phone.is_in_use {
-          <button class="open-shelf" on.click={@shows_shelf = true}>
+          <button class="open-shelf" on.click={dialogs.open_shelf()}>
             <Icon name={icons.library}/>"Shelf"
           </button>
         }
-        <button class="ghost" on.click={@shows_help = true}>"How it works"</button>
+        <button class="ghost" on.click={dialogs.open_help()}>"How it works"</button>
       </div>
     </header>
-    if speaker.is_unavailable {
-      <p class="alert warning" role="alert">
-        "This browser won't make sound here, but you can still watch the bowls pulse."
-      </p>
-    }
-    if saving.has_unread_notice {
-      <Notice
-        text="Your saved work couldn't be read, and has been set aside."
-        on.dismiss={saving.dismiss_unread_notice()}
-      />
-    }
-    if shelf.unread_count > 0 {
-      <Notice text={unread_tunings(shelf.unread_count)} on.dismiss={shelf.dismiss_unread_notice()}/>
-    }
-    if offer.is_broken {
-      <Notice
-        text="That link is cut short or damaged, so nothing has changed."
-        on.dismiss={offer.forget_link()}
-      />
-    }
+    <Notices/>
     <div class="stations">
       for bowl in Bowl.all { <Station bowl={bowl}/> }
     </div>
     <div class="workbench">
-      <RhythmChooser on.compose={@shows_composer = true}/>
+      <RhythmChooser on.compose={dialogs.open_composer()}/>
       if not phone.is_in_use { <Ribbons/> }
       <Pot>
         if phone.is_in_use {
           <div class="openers">
-            <button class="small" on.click={@shows_composer = true}>"Rhythms"</button>
-            <button class="small open-shelf" on.click={@shows_shelf = true}>"Shelf"</button>
+            <button class="small" on.click={dialogs.open_composer()}>"Rhythms"</button>
+            <button class="small open-shelf" on.click={dialogs.open_shelf()}>"Shelf"</button>
           </div>
         }
       </Pot>
     </div>
-    if @shows_help { <Help on.close={@shows_help = false}/> }
-    if @shows_composer { <Composer on.close={@shows_composer = false}/> }
-    if offer.offered is some(sent) {
-      <Offer
-        key={sent.name}
-        sent={sent}
-        on.open_shelf={
-          @shows_shelf = true
-          @shelf_openings += 1
-        }
-      />
-    }
-    if @shows_shelf {
-      <Cabinet key={@shelf_openings} on.close={@shows_shelf = false}/>
-    }
-    <dialog.ConfirmDialog/>
+    <Dialogs/>
     <toasts.ToastList/>
   </main>
-}
-
-view Notice(text: Str, on.dismiss) {
-  <div class="alert warning unread" role="alert">
-    <p>{text}</p>
-    <button class="small" on.click={on.dismiss()}>"Dismiss"</button>
-  </div>
-}
-
-fn unread_tunings(count: Int) -> Text {
-  if count == 1 {
-    return "A tuning on the shelf couldn't be read, and has been set aside."
-  }
-
-  "{count} tunings on the shelf couldn't be read, and have been set aside."
 }
 
 fn in_words(rhythm: Rhythm) -> Text {

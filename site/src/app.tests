@@ -1,5 +1,5 @@
-import test_tabs { css, open_blank_tab, open_tab, role }
-import ./helpers { captions, pot, rates }
+import test_tabs { css, open_tab, role }
+import ./helpers { captions, pot }
 
 with test_tabs
 
@@ -67,22 +67,4 @@ test "nothing that a visitor does at random breaks the page" {
   tab.run_random_steps(40)
   tab.reload()
   expect 0 <= pot(tab) <= 108
-}
-
-test "the work's notice comes before the shelf's and the link's, and each is dismissed alone" {
-  work = "Your saved work couldn't be read, and has been set aside."
-  tuning = "A tuning on the shelf couldn't be read, and has been set aside."
-  link = "That link is cut short or damaged, so nothing has changed."
-  tab = open_blank_tab()
-  for key in ["work", "shelf/1"] { tab.store(:local, key, "\{broken") }
-  tab.visit("/#tuning=AwUH")
-  var shown: List<Text> = [work, tuning, link]
-  for place in [2, 2, 1] {
-    expect tab.texts(css("[role=alert] p")) == shown
-    tab.click(css(":nth-child({place} of [role=alert]) button"))
-    _ = shown.remove(place - 1)
-    expect rates(tab) == ["37.2", "18.0", "21.0"] and pot(tab) == 86
-  }
-
-  expect tab.count(role(:alert)) == 0
 }

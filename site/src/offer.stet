@@ -31,7 +31,7 @@ pub view Offer(sent: Sent, on.open_shelf) {
   <modal.Question class="offer" title="A tuning for you" on.decline={forget_link()}>
     <Card name={sent.name} tuning={sent.tuning}></Card>
     if @is_at_risk {
-      <div class="alert warning">
+      <div class="alert warning with-button">
         <p role="alert">"The gold on your bowls isn't kept, and this would replace it."</p>
         <button class="small" on.click={on.open_shelf()}>"Keep mine first"</button>
       </div>

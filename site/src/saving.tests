@@ -116,8 +116,8 @@ test "the notice covers no control" {
   (width, height) = each((340, 640), (768, 1024), (1280, 720))
   tab = open_with_saved("\{broken")
   tab.resize(width, height)
-  notice = tab.bounding_box(css(".unread"))
-  controls = tab.bounding_boxes(css("button:not(.unread *), input, .surface"))
+  notice = tab.bounding_box(css(".alert"))
+  controls = tab.bounding_boxes(css("button:not(.alert *), input, .surface"))
   expect not controls.any(control => control.overlaps(notice))
   expect not tab.overflows_horizontally(css("html"))
   tab.click("Dismiss")

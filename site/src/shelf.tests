@@ -147,7 +147,7 @@ test "a tuning that can't be read gets a notice, and costs neither the others no
   tab.store(:local, "shelf/5", spoiled)
   tab.reload()
   others = [12, 11, 10, 9, 8, 7, 6, 4, 3, 2, 1].map(number => "N{number}")
-  expect tab.texts(css(".unread p")) == [unread_notice] and names(tab) == others and pot(tab) == 105
+  expect tab.texts(css(".alert p")) == [unread_notice] and names(tab) == others and pot(tab) == 105
   keep_as(tab, "N5")
   tab.reload()
   tab.click("Dismiss")
