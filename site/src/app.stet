@@ -1,14 +1,13 @@
 // Three mended bowls to strike, rub and gild, until their pulses fall into rhythm.
 import icons { Icon }
 import widgets/dialog
-import widgets/shortcuts
 import widgets/toasts
 import ./bench
 import ./bowls { Bowl }
 import ./chooser { RhythmChooser }
 import ./conductor
 import ./dialogs { Dialogs }
-import ./help
+import ./keys
 import ./notices { Notices }
 import ./phone
 import ./player
@@ -21,7 +20,6 @@ import ./shelf
 import ./speaker { BrowserLoudspeakers, Loudspeakers }
 import ./station { Station }
 import ./synth
-import ./tabbing
 import ./tools
 
 with Loudspeakers = BrowserLoudspeakers {}
@@ -47,16 +45,9 @@ claim never uses saving.save except [bench.choose, bench.change_work, bench.undo
 claim before shelf.remove(_) { dialog.confirm returned true }
 
 view Page() {
-  var keys = shortcuts.Listener()
-
   <main
     class="dark"
-    on.keydown={
-      if event.key == "Tab" { tabbing.follow() }
-      if @keys.press(event, help.commands) is some(shortcut) and not event.repeat {
-        help.run(shortcut)
-      }
-    }
+    on.keydown={keys.hear(event)}
     on.keyup={speaker.resume()}
     on.pointerup={speaker.resume()}
   >

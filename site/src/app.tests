@@ -1,5 +1,5 @@
-import test_tabs { css, open_tab, role }
-import ./helpers { captions, pot }
+import test_tabs { css, open_tab }
+import ./helpers { pot }
 
 with test_tabs
 
@@ -22,36 +22,6 @@ test "the mender's dabs are drawn on their seams" {
 
   // Dusk's first dab is at a bearing of 305°, and 86 hundredths of the way out.
   expect tab.count(css(".dusk .heap[cx='-107.1'][cy='-48']")) == 1
-}
-
-test "the keys play the bowls and change the tool" {
-  tab = open_tab("/")
-  for key in ["a", "e", "x"] { tab.press(key) }
-  expect captions(tab) == ["Two pitches, beating", "Singing"]
-  expect tab.attribute("Rub Frost", "aria-pressed") == "true"
-  expect tab.attribute("Scrape", "aria-pressed") == "true"
-  tab.click("Scrape Dusk bare")
-  tab.press("ctrl+z")
-  expect pot(tab) == 86
-}
-
-test "a key that's held rubs its bowl once, and doesn't flicker" {
-  tab = open_tab("/")
-  tab.key_down("w")
-  tab.key_repeat("w")
-  expect tab.attribute("Rub Tide", "aria-pressed") == "true"
-}
-
-test "the explanation opens and closes" {
-  tab = open_tab("/")
-  tab.click("How it works")
-  expect tab.has_text(role(:dialog), "An even bowl has one pitch.")
-  for topic in ["Ribbons.", "Your own rhythm.", "The shelf.", "Just one bowl.", "Sending one."] {
-    expect tab.texts(css(".help strong")).has(topic)
-  }
-
-  tab.press("escape")
-  expect tab.count(role(:dialog)) == 0
 }
 
 test "the page fits a phone and a tablet, with the tools in reach" {

@@ -1,38 +1,7 @@
-// The page's keys, and the dialog that explains it.
-import widgets/shortcuts { Command }
-import ./bench
-import ./bowls { Bowl }
-import ./gold { Tool }
+// The dialog that explains the page.
+import widgets/shortcuts
+import ./keys
 import ./modal
-import ./player
-import ./tools
-
-pub type Shortcut = strike(Bowl) | rub(Bowl) | play_together | hush | pick_up(Tool) | undo
-
-pub const commands: List<Command<Shortcut>> = [
-  Command { id: :strike(:dusk), label: "Strike Dusk", keys: "a" },
-  Command { id: :rub(:dusk), label: "Rub Dusk", keys: "q" },
-  Command { id: :strike(:tide), label: "Strike Tide", keys: "s" },
-  Command { id: :rub(:tide), label: "Rub Tide", keys: "w" },
-  Command { id: :strike(:frost), label: "Strike Frost", keys: "d" },
-  Command { id: :rub(:frost), label: "Rub Frost", keys: "e" },
-  Command { id: :play_together, label: "Play all three", keys: "p" },
-  Command { id: :hush, label: "Hush", keys: "h" },
-  Command { id: :pick_up(:brush), label: "Take the brush", keys: "b" },
-  Command { id: :pick_up(:scraper), label: "Take the scraper", keys: "x" },
-  Command { id: :undo, label: "Undo", keys: "mod+z" },
-]
-
-pub fn run(shortcut: Shortcut) {
-  match shortcut {
-    :strike(bowl) => player.strike(bowl)
-    :rub(bowl) => player.toggle_rubbing(bowl)
-    :play_together => player.play_together()
-    :hush => player.hush()
-    :pick_up(tool) => tools.pick_up(tool)
-    :undo => bench.undo_last()
-  }
-}
 
 pub view Help(on.close) {
   <modal.Dialog class="help" title="How it works" on.close={on.close()}>
@@ -90,7 +59,7 @@ pub view Help(on.close) {
       "Whoever opens it can put it on their bowls, keep it, or decline, and nothing changes until they choose. "
       "If the gold that it would replace isn't kept, they're warned, and can keep that first."
     </p>
-    <shortcuts.Sheet commands={commands}/>
+    <shortcuts.Sheet commands={keys.commands}/>
     <small>
       "Tab to a bowl, and the arrow keys move along its seams. Enter uses the tool there, and Delete scrapes."
     </small>

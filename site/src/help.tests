@@ -1,23 +1,15 @@
-import test_tabs { open_tab, wait }
-import ./helpers { captions, only_caption_is }
+import test_tabs { css, open_tab, role }
 
 with test_tabs
 
-test "each bowl has a key that strikes it, one that rubs it, and one that hushes it" {
-  (bowl, strike, rub) = each((Bowl.dusk, "a", "q"), (:tide, "s", "w"), (:frost, "d", "e"))
+test "the explanation opens and closes" {
   tab = open_tab("/")
-  tab.set_frame_rate(4)
-  tab.press(strike)
-  expect only_caption_is(tab, bowl, "Two pitches, beating")
-  tab.press(rub)
-  expect only_caption_is(tab, bowl, "Singing")
-  tab.press("h")
-  wait(1s)
-  expect captions(tab).is_empty()
-}
+  tab.click("How it works")
+  expect tab.has_text(role(:dialog), "An even bowl has one pitch.")
+  for topic in ["Ribbons.", "Your own rhythm.", "The shelf.", "Just one bowl.", "Sending one."] {
+    expect tab.texts(css(".help strong")).has(topic)
+  }
 
-test "the brush's key takes it back from the scraper" {
-  tab = open_tab("/")
-  for key in ["x", "b"] { tab.press(key) }
-  expect tab.attribute("Paint", "aria-pressed") == "true"
+  tab.press("escape")
+  expect tab.count(role(:dialog)) == 0
 }
