@@ -2,7 +2,7 @@ import ./pulse { Spot }
 import ./rhythms { Preset, Rhythm }
 
 // Takes suggestions until there are no more, and returns how many there were.
-fn follow(edit gold: Gold, bowl: Bowl, target: Rate) -> Int {
+fn follow_suggestions(edit gold: Gold, bowl: Bowl, target: Rate) -> Int {
   var count = 0
   while advise(gold, bowl, target) is :make(move) {
     expect gold.make(move)
@@ -19,8 +19,11 @@ fn paint(bowl: Bowl, index: Int) -> Move {
 test "suggestions reach each of the six, from mended bowls or bare ones" {
   rhythm = each(Preset.all).rhythm()
   var gold = each(Gold.as_mended(), Gold())
-  for bowl in Bowl.all { expect follow(edit gold, bowl, rhythm.target(bowl)) <= 15 }
-  expect rhythm.is_kept_by(gold)
+  for bowl in Bowl.all {
+    expect follow_suggestions(edit gold, bowl, rhythm.target(bowl)) <= 15
+  }
+
+  expect rhythm.is_in_time_with(gold)
 }
 
 // A bowl's suggestions depend on the others only through the pot. None takes a third of what's
@@ -30,7 +33,7 @@ test "suggestions reach every target that can be set, from mended bowls or bare 
   (bowl, start) = (each(Bowl.all), each(Gold.as_mended(), Gold()))
   for target in 10..=180 {
     var gold = copy start
-    expect 3 * follow(edit gold, bowl, 10 * target) < start.pot
+    expect 3 * follow_suggestions(edit gold, bowl, 10 * target) < start.pot
     expect (gold.rate(bowl) - 10 * target).abs() <= 3
   }
 }
@@ -44,16 +47,16 @@ test "suggestions reach a rhythm of one's own, whichever bowl takes the next" (
     if advise(gold, bowl, rhythm.target(bowl)) is :make(move) { expect gold.make(move) }
   }
 
-  for bowl in Bowl.all { _ = follow(edit gold, bowl, rhythm.target(bowl)) }
-  expect rhythm.is_kept_by(gold)
+  for bowl in Bowl.all { _ = follow_suggestions(edit gold, bowl, rhythm.target(bowl)) }
+  expect rhythm.is_in_time_with(gold)
 }
 
 test "there's gold enough to go through all six rhythms, in any order" (order: [u8; 6]) {
   var gold = Gold.as_mended()
   for preset in Preset.all.sorted_by(it => order[Int(it)]) {
     rhythm = preset.rhythm()
-    for bowl in Bowl.all { _ = follow(edit gold, bowl, rhythm.target(bowl)) }
-    expect rhythm.is_kept_by(gold)
+    for bowl in Bowl.all { _ = follow_suggestions(edit gold, bowl, rhythm.target(bowl)) }
+    expect rhythm.is_in_time_with(gold)
   }
 }
 
@@ -64,7 +67,7 @@ test "suggestions rescue any bowl, while the pot lasts" (
 ) {
   var gold = Gold()
   for index in daubs { gold.make(paint(bowl, index)) }
-  _ = follow(edit gold, bowl, rhythm.target(bowl))
+  _ = follow_suggestions(edit gold, bowl, rhythm.target(bowl))
   expect advise(gold, bowl, rhythm.target(bowl)) == :in_time or gold.pot == 0
 }
 

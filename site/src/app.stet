@@ -101,12 +101,12 @@ fn in_words(rhythm: Rhythm) -> Text {
 
 // The two lines share one place, so that the bowls don't move under the brush when it changes.
 view Lead() {
-  <div class="lead" class.found={bench.is_in_rhythm}>
+  <div class="lead" class.found={bench.is_in_time}>
     <p class="instructions">
       "Tap a rim to strike it, or drag round it to rub. The diamonds are still points. Dab gold on the seams to change the pulse."
     </p>
     <p role="status">
-      if bench.is_in_rhythm {
+      if bench.is_in_time {
         "The bowls have fallen into rhythm: {in_words(bench.rhythm)}. You've found {bench.found.size} of {Preset.all.size}."
       }
     </p>

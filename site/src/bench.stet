@@ -12,7 +12,7 @@ pub live gold = saving.current.gold
 pub live rhythm = saving.current.rhythm
 pub live tuning = Tuning { gold: @gold, rhythm: @rhythm }
 pub live found = saving.current.found
-pub live is_in_rhythm = @rhythm.is_kept_by(@gold)
+pub live is_in_time = @rhythm.is_in_time_with(@gold)
 
 pub fn advice_for(bowl: Bowl) -> Advice { advise(@gold, bowl, @rhythm.target(bowl)) }
 
@@ -40,7 +40,7 @@ fn change_work(change: pure fn(edit Work), brought: Rhythm? = none) -> ignorable
 pub fn make(move: Move) -> Bool { change_work(it => it.gold.make(move)) }
 
 // Returns false if the move is no longer its bowl's suggestion.
-pub fn follow(move: Move) -> Bool { change_work(it => it.follow(move)) }
+pub fn take_suggestion(move: Move) -> Bool { change_work(it => it.take_suggestion(move)) }
 
 pub fn scrape_bare(bowl: Bowl) { change_work(it => it.gold.scrape_bare(bowl)) }
 pub fn start_over() { change_work(it => it.gold = Gold.as_mended()) }

@@ -35,7 +35,7 @@ fn in_unison() -> Gold {
   heaps
 }
 
-test "a rhythm is found by choosing it, if the bowls already keep it" {
+test "a rhythm is found by choosing it, if the bowls are already in time with it" {
   tab = open_tab("/")
   keep_gold(tab, in_unison())
   expect tab.count(css("button.found")) == 0
@@ -43,7 +43,7 @@ test "a rhythm is found by choosing it, if the bowls already keep it" {
   expect tab.is_visible("Unison, 1 : 1 : 1, found") and tab.count(css("button.found")) == 1
 }
 
-test "a rhythm is found when Undo brings back gold that keeps it" {
+test "a rhythm is found when Undo brings back gold that's in time with it" {
   tab = open_tab("/")
   keep_gold(tab, in_unison())
   tab.click("Scrape Frost bare")

@@ -8,7 +8,7 @@ p { margin: 0; font-size: 0.85rem; }
 .figures { display: grid; grid-template-columns: 1fr auto; gap: 0.1rem 1rem; align-items: center; }
 .ratio { font: 1.05rem var(--font-heading); font-variant-numeric: lining-nums; }
 .timing { display: flex; gap: 0.25rem; align-items: center; color: var(--muted-foreground); }
-.timing.kept { color: var(--gold); }
+.timing.in-time { color: var(--gold); }
 .rates { grid-column: 1 / -1; display: flex; flex-wrap: wrap; gap: 0 0.9rem; font-variant-numeric: tabular-nums; }
 .rates span { color: var(--tint); }
 

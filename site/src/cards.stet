@@ -24,7 +24,7 @@ pub view Figures(tuning: Tuning) {
   <div class="figures">
     <p class="ratio">{tuning.rhythm.ratio_and_tempo()}</p>
     if tuning.is_in_time() {
-      <p class="timing kept"><Icon name={icons.check}/>"In time"</p>
+      <p class="timing in-time"><Icon name={icons.check}/>"In time"</p>
     } else {
       <p class="timing">"Not in time"</p>
     }

@@ -46,15 +46,20 @@ fn runs_from(spot: Point, cracks: [List<Point>]) -> Text {
     .join(" ")
 }
 
-pub view Gilding(bowl: Bowl, gold: Gold) {
-  live cracks = bowl.seams().map(crack)
-  live seams = @cracks.map(points => path(points)).join(" ")
-
-  <radialGradient id="gold-{Int(bowl)}" cx="0.36" cy="0.3" r="0.75">
+// The fill of a dab. Each picture that has gold draws its own, under its own id.
+pub view GoldSheen(...radialGradient) {
+  <radialGradient cx="0.36" cy="0.3" r="0.75" ...>
     <stop offset="0" stop-color="#fffbe0"/>
     <stop offset="0.35" stop-color="#f7cd5c"/>
     <stop offset="1" stop-color="#a26a12"/>
   </radialGradient>
+}
+
+pub view Gilding(bowl: Bowl, gold: Gold) {
+  live cracks = bowl.seams().map(crack)
+  live seams = @cracks.map(points => path(points)).join(" ")
+
+  <GoldSheen id="gold-{Int(bowl)}"/>
   <path class="seam-shadow" d={@seams}/>
   <path class="seam" class.bare={gold.on(bowl).is_empty()} d={@seams}/>
   for i, spot in bowl.spots() key i {

@@ -27,7 +27,7 @@ var listener = shortcuts.Listener()
 
 // A key that's held does its work once.
 pub fn hear(event: KeyEvent) {
-  if event.key == "Tab" { tabbing.follow() }
+  if event.key == "Tab" { tabbing.scroll_to_the_focus() }
   if @listener.press(event, commands) is some(shortcut) and not event.repeat { run(shortcut) }
 }
 

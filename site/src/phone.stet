@@ -3,7 +3,7 @@ const query = "(max-width: 740px), (max-height: 500px)"
 
 pub var is_in_use = Window.matches_media(query)
 
-task follow_the_window {
+task watch_the_window {
   loop {
     @is_in_use = Window.matches_media(query)
     await Window.wait_for(["resize"])

@@ -13,7 +13,7 @@ const light_tap = 0.45
 const steady_rub = 0.75
 const both_alike = 0.5
 
-task follow_the_gold {
+task retune_to_the_gold {
   restart on bench.gold
 
   for bowl in Bowl.all { feel(bowl, :retune(bench.gold.rate(bowl))) }
@@ -59,8 +59,8 @@ pub action rub_briefly(bowl: Bowl, strength: F64) {
 }
 
 // Taps a bowl so that its new pulse is heard. Gold that completes a rhythm sets all three singing.
-fn sound_new_gold(bowl: Bowl, was_in_rhythm: Bool) {
-  if bench.is_in_rhythm and not was_in_rhythm {
+fn sound_new_gold(bowl: Bowl, was_in_time: Bool) {
+  if bench.is_in_time and not was_in_time {
     play_together()
   } else if not is_rubbed(bowl) {
     sound(bowl, :strike(light_tap, both_alike))
@@ -69,21 +69,21 @@ fn sound_new_gold(bowl: Bowl, was_in_rhythm: Bool) {
 
 // Paints or scrapes a dab. Returns false if the move can't be made.
 pub fn gild(move: Move, is_suggested: Bool = false) -> ignorable Bool {
-  was_in_rhythm = copy bench.is_in_rhythm
-  is_made = if is_suggested { bench.follow(move) } else { bench.make(move) }
+  was_in_time = copy bench.is_in_time
+  is_made = if is_suggested { bench.take_suggestion(move) } else { bench.make(move) }
   if not is_made { return false }
-  sound_new_gold(move.dab.bowl, was_in_rhythm)
+  sound_new_gold(move.dab.bowl, was_in_time)
   true
 }
 
 pub fn bring_back(tuning: Tuning) {
   bench.bring_back(tuning)
-  if bench.is_in_rhythm { play_together() }
+  if bench.is_in_time { play_together() }
 }
 
 pub fn bring_back_bowl(bowl: Bowl, tuning: Tuning) {
-  was_in_rhythm = bench.latest_tuning().is_in_time()
-  if bench.bring_back_bowl(bowl, tuning) { sound_new_gold(bowl, was_in_rhythm) }
+  was_in_time = bench.latest_tuning().is_in_time()
+  if bench.bring_back_bowl(bowl, tuning) { sound_new_gold(bowl, was_in_time) }
 }
 
 // The strike starts their pulses together, and the rubbing keeps them going.

@@ -1,6 +1,7 @@
 // The pot of gold, and the tools that go with it.
 import icons { Icon }
 import ./bench
+import ./gilding { GoldSheen }
 import ./gold { Gold, all_dabs }
 import ./history
 import ./tools
@@ -40,6 +41,7 @@ pub view Pot(children: view()) {
 
 view Dish(dabs: Int) {
   <svg viewBox="-50 -50 100 100" aria-hidden="true">
+    <GoldSheen id="gold-in-pot"/>
     <circle class="dish" r="47"/>
     for i in 0..dabs {
       angle = (golden_angle * F64(i)).to_radians()
@@ -49,7 +51,7 @@ view Dish(dabs: Int) {
         cx={radius * angle.cos()}
         cy={radius * angle.sin()}
         r="3"
-        fill="url(#gold-0)"
+        fill="url(#gold-in-pot)"
       />
     }
   </svg>

@@ -18,7 +18,7 @@ pub data Rhythm { dusk: Count, tide: Count, frost: Count, tempo: Tempo }
 
 pub Rhythm is Json
 
-// The six that the page offers. Each has a seal to earn.
+// The six that there are to choose from. Each has a seal to earn.
 pub table Preset | title: Str | dusk: Count | tide: Count | frost: Count | tempo: Tempo {
   unison         | "Unison"   | 1           | 1           | 1            | 60
   steps          | "Steps"    | 1           | 2           | 3            | 30
@@ -79,7 +79,7 @@ claim every rhythm: Rhythm {
     and every bowl: Bowl { not is_in_time(0, rhythm.target(bowl)) }
 }
 
-pub fn Rhythm.is_kept_by(self, gold: Gold) -> Bool {
+pub fn Rhythm.is_in_time_with(self, gold: Gold) -> Bool {
   claim result == every bowl: Bowl { (gold.rate(bowl) - @target(bowl)).abs() <= 3 }
 
   Bowl.all.all(bowl => is_in_time(gold.rate(bowl), @target(bowl)))
@@ -90,6 +90,6 @@ expect Bowl.all.map(bowl => Preset.lilt.rhythm().target(bowl)) == [480, 720, 960
 expect Preset.all.map(preset => preset.rhythm().ratio())
   == ["1 : 1 : 1", "1 : 2 : 3", "1 : 2 : 4", "2 : 3 : 4", "3 : 4 : 5", "4 : 5 : 6"]
 
-expect not Preset.all.any(preset => preset.rhythm().is_kept_by(Gold.as_mended()))
+expect not Preset.all.any(preset => preset.rhythm().is_in_time_with(Gold.as_mended()))
 expect Rhythm { dusk: 4, tide: 6, frost: 8, tempo: 12 }.seal() == Preset.lilt
 expect Rhythm { dusk: 2, tide: 3, frost: 4, tempo: 25 }.seal() is none

@@ -29,7 +29,7 @@ fn Model.change_to(edit self, take dabs: List<(Bowl, Spot)>) {
   if dabs != @dabs { @earlier.push(replace(edit @dabs, dabs)) }
 }
 
-fn Model.follow(edit self, step: Step) {
+fn Model.apply(edit self, step: Step) {
   match step {
     :paint(bowl, place) => @change_to(@dabs + [(bowl, bowl.spots()[place])])
     :scrape(bowl, place) => if @dabs.find((bowl, bowl.spots()[place])) is some(at) {
@@ -82,7 +82,7 @@ test "the pot, the heaps and the rates are a plain model's after every step" (st
   var model = Model {}
   for step in steps {
     take_step(tab, step)
-    model.follow(step)
+    model.apply(step)
     expect pot(tab) == 108 - model.dabs.size and tab.is_enabled("Undo") == (model.earlier.size > 0)
     for i, shown in rates(tab) {
       bowl = Bowl.all[i]

@@ -43,7 +43,7 @@ pub view SuggestedSpot(bowl: Bowl) {
   }
 }
 
-fn offer(move: Move) -> Text {
+fn button_words(move: Move) -> Text {
   verb = if move.tool == :brush { "Paint" } else { "Scrape" }
   "{verb} the suggested dab → {per_minute(bench.gold.after(move).rate(move.dab.bowl))}"
 }
@@ -56,7 +56,7 @@ pub view Suggestion(bowl: Bowl) {
       _ if not tools.wants_advice => <p>
         if bench.gold.rate(bowl) < bench.rhythm.target(bowl) { "Too slow" } else { "Too fast" }
       </p>
-      :make(move) => <button on.click={accept(move)}>{offer(move)}</button>
+      :make(move) => <button on.click={accept(move)}>{button_words(move)}</button>
       :stuck => <p>"No one dab helps. Scrape some gold back into the pot."</p>
     }
   </div>

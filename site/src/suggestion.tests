@@ -13,14 +13,14 @@ fn shown_rate(tab: BrowserTab, bowl: Bowl) -> F64 {
 }
 
 // Takes each suggestion for a bowl, and checks it against what its button promised.
-fn follow(tab: BrowserTab, bowl: Bowl, target: F64) {
+fn follow_and_check(tab: BrowserTab, bowl: Bowl, target: F64) {
   button = css(".{bowl.name} .advice button")
-  while tab.texts(button) is [offer] {
+  while tab.texts(button) is [words] {
     (miss, dabs) = ((shown_rate(tab, bowl) - target).abs(), pot(tab))
     tab.click(button)
-    expect offer.ends_with("→ {rates(tab)[Int(bowl)]}")
+    expect words.ends_with("→ {rates(tab)[Int(bowl)]}")
     expect (shown_rate(tab, bowl) - target).abs() < miss
-    expect pot(tab) == if offer.starts_with("Paint") { dabs - 1 } else { dabs + 1 }
+    expect pot(tab) == if words.starts_with("Paint") { dabs - 1 } else { dabs + 1 }
   }
 
   expect shown_rate(tab, bowl).is_near(target, 0.31)
@@ -30,10 +30,10 @@ test "the suggestions lead to the rhythm, which is sung and remembered" {
   set_time_limit(120s)
   tab = open_tab("/")
   tab.click("Steps, 1 : 2 : 3")
-  follow(tab, :dusk, 30.0)
-  follow(tab, :tide, 60.0)
+  follow_and_check(tab, :dusk, 30.0)
+  follow_and_check(tab, :tide, 60.0)
   expect tab.count(css(".in-time")) == 2 and tab.count(css(".found")) == 0
-  follow(tab, :frost, 90.0)
+  follow_and_check(tab, :frost, 90.0)
   expect tab.is_visible("The bowls have fallen into rhythm: Steps, 1 : 2 : 3. You've found 1 of 6.")
   expect captions(tab) == ["Singing", "Singing", "Singing"]
 
@@ -55,7 +55,7 @@ test "each bowl names its target" {
   ]
 }
 
-test "the mark on the seam is the dab that the button offers" {
+test "the mark on the seam is the dab that the button names" {
   tab = open_tab("/")
   keep_gold(tab, heaped_on_dusk(3))
   expect tab.texts(css(".dusk .advice")) == ["Paint the suggested dab → 48.0"]
@@ -91,7 +91,7 @@ test "a ring that isn't drawn takes no presses" {
   expect pot(tab) == 86 and captions(tab) == ["Two pitches, beating"]
 }
 
-test "a pointer that's at rest stops offering a dab once the ring has gone from under it" {
+test "a pointer that's at rest stops showing a dab once the ring has gone from under it" {
   tab = open_tab("/")
   point(tab, (129.0, 44.0))
   expect captions(tab) == ["A dab here: 37.2 → 48.1"]
@@ -226,11 +226,11 @@ test "whatever another tab has done, a suggestion moves gold only if it's still 
       gold.make(Move { tool: :brush, dab: Dab { bowl, spot: bowl.spots()[0] } })
     }
 
-    offered = suggested(gold, bowl, preset) else continue
+    move = suggested(gold, bowl, preset) else continue
     keep_work(tab, gold, preset)
-    tab.press(if offered.tool == :brush { "b" } else { "x" })
+    tab.press(if move.tool == :brush { "b" } else { "x" })
     match Meddling.all[round % 6] {
-      :takes_it => gold.make(offered)
+      :takes_it => gold.make(move)
       :paints => paint_at_random(edit gold, 1, edit dice)
       :empties_the_pot => paint_at_random(edit gold, 108, edit dice)
       :scrapes_bare => gold.scrape_bare(Bowl.all[dice.below(3)])
@@ -239,18 +239,18 @@ test "whatever another tab has done, a suggestion moves gold only if it's still 
     }
 
     keep_work(tab, gold, preset, is_heard: false)
-    take_suggestion(tab, bowl, offered, way)
+    take_suggestion(tab, bowl, move, way)
     if pot(tab) != gold.pot {
       target = F64(preset.rhythm().target(bowl)) / 10.0
       expect (shown_rate(tab, bowl) - target).abs() < (F64(gold.rate(bowl)) / 10.0 - target).abs()
     }
 
-    holds = suggested(gold, bowl, preset) == offered
-    if holds { gold.make(offered) }
+    holds = suggested(gold, bowl, preset) == move
+    if holds { gold.make(move) }
     expect rates(tab) == Bowl.all.map(it => per_minute(gold.rate(it))) and pot(tab) == gold.pot
     expect notices(tab) == if holds { [] } else { [notice] }
     if not holds { tab.click("Dismiss") }
-    outcomes.add((offered.tool, holds))
+    outcomes.add((move.tool, holds))
   }
 
   expect outcomes.size == 4

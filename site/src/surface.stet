@@ -109,7 +109,7 @@ pub view Surface(bowl: Bowl) {
     }
   }
 
-  fn follow(event: PointerEvent) {
+  fn track_pointer(event: PointerEvent) {
     if @drag is not none and event.id != @pointer { return }
     point = point_of(event)
     @hand = :over(point)
@@ -165,7 +165,7 @@ pub view Surface(bowl: Bowl) {
     aria-description="The arrow keys move along the seams, and Enter paints or scrapes."
     tabindex="0"
     on.pointerdown={press(event)}
-    on.pointermove={follow(event)}
+    on.pointermove={track_pointer(event)}
     on.pointerup={release(event)}
     on.pointercancel={release(event)}
     on.pointerleave={@hand = :away}

@@ -6,7 +6,7 @@ import ./phone
 const margin = 6.0
 
 // Call this as Tab goes down. If that leaves the page, the next thing to be focused isn't Tab's.
-pub action follow() {
+pub action scroll_to_the_focus() {
   restart if running
 
   if not phone.is_in_use { return }

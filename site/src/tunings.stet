@@ -7,7 +7,7 @@ import ./rhythms { Rhythm }
 pub data Tuning { gold: Gold, rhythm: Rhythm }
 pub Tuning is Json
 
-pub fn Tuning.is_in_time(self) -> Bool { @rhythm.is_kept_by(@gold) }
+pub fn Tuning.is_in_time(self) -> Bool { @rhythm.is_in_time_with(@gold) }
 
 pub fn Tuning.matches(self, other: Tuning) -> Bool {
   @rhythm == other.rhythm and @gold.lies_as(other.gold)

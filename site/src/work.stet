@@ -28,16 +28,16 @@ pub fn Work.note_any_find(edit self) {
   claim identical(@gold, old @gold) and @rhythm == old @rhythm
   claim every preset: Preset {
     @found.has(preset)
-      == ((old @found).has(preset) or (@rhythm.seal() == preset and @rhythm.is_kept_by(@gold)))
+      == ((old @found).has(preset) or (@rhythm.seal() == preset and @rhythm.is_in_time_with(@gold)))
   }
 
   seal = @rhythm.seal() else return
-  if @rhythm.is_kept_by(@gold) and not @found.has(seal) { @found.push(seal) }
+  if @rhythm.is_in_time_with(@gold) and not @found.has(seal) { @found.push(seal) }
 }
 
 // Makes a move that was suggested, unless the gold or the rhythm has changed so that it no longer
 // is.
-pub fn Work.follow(edit self, move: Move) {
+pub fn Work.take_suggestion(edit self, move: Move) {
   spec bowl = move.dab.bowl
   spec target = (old @rhythm).target(bowl)
   claim if advise(old @gold, bowl, target) == :make(move) {
