@@ -1,4 +1,4 @@
-import test_tabs { BoundingBox, BrowserTab, css, open_blank_tab, open_tab, role }
+import test_tabs { BoundingBox, BrowserTab, becomes_true, css, open_blank_tab, open_tab, role }
 import ./bowls { Bowl }
 import ./helpers { compose, heaped_on_dusk, keep_gold, rates, shelve, targets }
 
@@ -81,6 +81,9 @@ test "a tap brings back one bowl, and its tick fits its button" {
   sizes = button_sizes(tab)
   tab.tap("Bring back Seven's Frost")
   expect rates(tab) == ["37.2", "18.0", "84.0"] and tab.texts(css(".ticked")) == ["Frost"]
+
+  // Stet's look shrinks a button while it's pressed, and a tap's press lingers for a moment.
+  expect becomes_true(10s, () => tab.count(css(":active")) == 0)
   expect button_sizes(tab) == sizes and not tab.overflows_horizontally(css("dialog, .ticked"))
 }
 
