@@ -1,6 +1,6 @@
 import test_tabs { css, open_tab, wait }
 import ./gold { Dab }
-import ./helpers { captions, heaped_on_dusk, keep_gold, pot, press, rates, second_spot }
+import ./helpers { captions, heaped_on_dusk, pot, press, rates, save_gold, second_spot }
 
 with test_tabs
 
@@ -17,7 +17,7 @@ test "a bowl that's scraped bare stops pulsing, even while it sings" {
 
 test "a dab is refused, and says so, if another tab emptied the pot a moment ago" {
   tab = open_tab("/")
-  keep_gold(tab, heaped_on_dusk(108), is_heard: false)
+  save_gold(tab, heaped_on_dusk(108), is_heard: false)
   press(tab, second_spot)
   expect tab.is_visible("The pot is empty. Scrape some gold off to use it again.")
   expect pot(tab) == 0 and tab.is_disabled("Undo")
@@ -37,7 +37,7 @@ fn in_unison() -> Gold {
 
 test "a rhythm is found by choosing it, if the bowls are already in time with it" {
   tab = open_tab("/")
-  keep_gold(tab, in_unison())
+  save_gold(tab, in_unison())
   expect tab.count(css("button.found")) == 0
   tab.click("Unison, 1 : 1 : 1")
   expect tab.is_visible("Unison, 1 : 1 : 1, found") and tab.count(css("button.found")) == 1
@@ -45,7 +45,7 @@ test "a rhythm is found by choosing it, if the bowls are already in time with it
 
 test "a rhythm is found when Undo brings back gold that's in time with it" {
   tab = open_tab("/")
-  keep_gold(tab, in_unison())
+  save_gold(tab, in_unison())
   tab.click("Scrape Frost bare")
   tab.click("Unison, 1 : 1 : 1")
   expect tab.count(css("button.found")) == 0

@@ -1,13 +1,12 @@
-import json
 import random
 import test_tabs { BrowserTab, css, open_tab, wait }
 import ./advice { advise }
 import ./bowls { Bowl }
 import ./gold { Dab, Gold, Move }
 import ./helpers {
-  captions, compose, follow_suggestions, heaped_on_dusk, keep_as, keep_gold, names, only_caption_is,
-  open_with_seven, outer_spot, pot, press, rates, second_spot, seven, shelve, targets, third_spot,
-  tuned_to,
+  captions, compose, follow_suggestions, heaped_on_dusk, keep_as, names, only_caption_is,
+  open_with_seven, outer_spot, pot, press, rates, save_gold, second_spot, seven, shelve, targets,
+  third_spot, tuned_to,
 }
 import ./rhythms { Preset, Rhythm }
 import ./tunings { Tuning }
@@ -55,7 +54,7 @@ test "one Undo takes back the gold, and the rhythm too if the tuning's is still 
 test "a heap of all the gold comes back, and leaves the pot empty" {
   tab = open_tab("/")
   shelve(tab, "Seven", 1)
-  keep_gold(tab, heaped_on_dusk(108))
+  save_gold(tab, heaped_on_dusk(108))
   expect rates(tab)[0] == "1296.0"
   keep_as(tab, "Heap")
   bring_back(tab, "Seven")
@@ -112,12 +111,12 @@ test "Undo goes back to what another tab had just saved, and never past it" {
   tab = open_tab("/")
   shelve(tab, "Seven", 1)
   press(tab, outer_spot)
-  keep_gold(tab, heaped_on_dusk(3), is_heard: false)
+  save_gold(tab, heaped_on_dusk(3), is_heard: false)
   bring_back(tab, "Seven")
   tab.click("Undo")
   expect pot(tab) == 105 and tab.is_disabled("Undo")
   bring_back(tab, "Seven")
-  keep_gold(tab, heaped_on_dusk(5), is_heard: false)
+  save_gold(tab, heaped_on_dusk(5), is_heard: false)
   tab.click("Undo")
   expect pot(tab) == 103 and tab.is_disabled("Undo")
 }
@@ -235,9 +234,7 @@ test "the bowls sing only if they weren't in time already, going by another tab'
   if is_put_out {
     var gold = seven().gold
     gold.scrape_bare(:tide)
-    work = tab.stored(:local, "work") else panic("the work has been saved")
-    changed = work.replace(json.encode(seven().gold), json.encode(gold))
-    tab.store(:local, "work", changed, is_heard: false)
+    save_gold(tab, gold, is_heard: false)
   }
 
   bring_back_bowl(tab, "Five dabs", :tide)
@@ -264,7 +261,7 @@ test "a bowl comes back beside what another tab has just painted, and Undo keeps
   tab = open_with_seven_shelved()
   suggested = advise(Gold.as_mended(), :dusk, 480)
   :make(move) = suggested else panic("Dusk has a suggestion")
-  keep_gold(tab, Gold.as_mended().after(move), is_heard: false)
+  save_gold(tab, Gold.as_mended().after(move), is_heard: false)
   bring_back_bowl(tab, "Seven", :tide)
   expect rates(tab) == ["48.1", "60.2", "21.0"] and pot(tab) == 81
   tab.click("Undo")
@@ -287,7 +284,7 @@ test "a bowl is refused if there's too little gold, until as much as the page as
 
 test "a bowl is refused if another tab has only just used the gold" {
   tab = open_with_seven_shelved()
-  keep_gold(tab, heaped_on_dusk(98), is_heard: false)
+  save_gold(tab, heaped_on_dusk(98), is_heard: false)
   bring_back_bowl(tab, "Seven", :tide)
   expect tab.is_visible(
     "There isn't enough gold for that Tide. Scrape 1 dab off the other two bowls first."
@@ -301,7 +298,7 @@ test "a bowl is ticked for its gold and not its rate, and the ticks follow anoth
   tab.click("Shelf")
   expect tab.count(css(".ticked")) == 0
   far_rim = Dab { bowl: :dusk, spot: Bowl.dusk.spots()[12] }
-  keep_gold(tab, Gold().after(Move { tool: :brush, dab: far_rim }))
+  save_gold(tab, Gold().after(Move { tool: :brush, dab: far_rim }))
   expect tab.texts(css(".rates")) == List.filled(2, Text("Dusk 12.0 Tide 0.0 Frost 0.0"))
   expect tab.texts(css(".ticked:has(svg)")) == ["Tide", "Frost"]
   expect Bowl.all.map(bowl => tab.name_of(bowl_button("Heap", bowl))) == [

@@ -7,6 +7,7 @@ import ./gold { Dab, Gold, Move }
 import ./rhythms { Rhythm }
 import ./speaker { Loudspeakers }
 import ./tunings { Kept, Name, Tuning }
+import ./work { Work }
 
 pub const dusk = "Dusk bowl"
 
@@ -82,10 +83,19 @@ pub fn heaped_on(bowl: Bowl, dabs: Int) -> Gold {
 
 pub fn heaped_on_dusk(dabs: Int) -> Gold { heaped_on(:dusk, dabs) }
 
-// Saves gold, as another tab would. The news of that takes a moment, so this tab may not have
+fn work_in(tab: BrowserTab) -> Work? { json.try_decode<Work>(try tab.stored(:local, "work")) }
+
+pub fn saved_work(tab: BrowserTab) -> Work { work_in(tab) else panic("the work has been saved") }
+
+// Saves work, as another tab would. The news of that takes a moment, so this tab may not have
 // heard.
-pub fn keep_gold(tab: BrowserTab, gold: Gold, is_heard: Bool = true) {
-  tab.store(:local, "work", "\{\"gold\":{json.encode(gold)}}", is_heard: is_heard)
+pub fn save_work(tab: BrowserTab, work: Work, is_heard: Bool = true) {
+  tab.store(:local, "work", json.encode(work), is_heard: is_heard)
+}
+
+// The same, but the rhythm and the seals stay as they were.
+pub fn save_gold(tab: BrowserTab, gold: Gold, is_heard: Bool = true) {
+  save_work(tab, Work { ..(work_in(tab) else Work.at_first()), gold }, is_heard: is_heard)
 }
 
 // Where the suggestions lead from the starting bowls.
@@ -102,7 +112,7 @@ pub fn seven() -> Tuning { tuned_to(Rhythm { dusk: 3, tide: 5, frost: 7, tempo: 
 
 pub fn open_with_seven() -> BrowserTab {
   tab = open_tab("/")
-  keep_gold(tab, seven().gold)
+  save_gold(tab, seven().gold)
   compose(tab, "3", "5", "7", "12")
   tab
 }

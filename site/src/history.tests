@@ -1,8 +1,10 @@
-import json
 import random
 import test_tabs { BrowserTab, css, open_tab }
 import ./gold { Dab, Move, Tool }
-import ./helpers { heaped_on_dusk, keep_gold, outer_spot, point, pot, press, rates, second_spot }
+import ./helpers {
+  heaped_on_dusk, outer_spot, point, pot, press, rates, save_gold, save_work, saved_work,
+  second_spot,
+}
 import ./perspective { place_spot }
 import ./rhythms { Preset }
 import ./work { Work }
@@ -25,8 +27,8 @@ test "Undo takes back each change in turn, even starting over" {
 
 test "Undo takes back just this tab's change, even if another tab's came a moment before" {
   tab = open_tab("/")
-  keep_gold(tab, heaped_on_dusk(1))
-  keep_gold(tab, heaped_on_dusk(3), is_heard: false)
+  save_gold(tab, heaped_on_dusk(1))
+  save_gold(tab, heaped_on_dusk(3), is_heard: false)
   change = each("a dab", "Scrape Dusk bare", "Start over")
   if change == "a dab" { press(tab, second_spot) } else { tab.click(change) }
   tab.click("Undo")
@@ -36,7 +38,7 @@ test "Undo takes back just this tab's change, even if another tab's came a momen
 test "Undo doesn't take back what another tab did a moment ago" {
   tab = open_tab("/")
   press(tab, second_spot)
-  keep_gold(tab, heaped_on_dusk(3), is_heard: false)
+  save_gold(tab, heaped_on_dusk(3), is_heard: false)
   tab.click("Undo")
   expect pot(tab) == 105 and tab.is_disabled("Undo")
 }
@@ -44,7 +46,7 @@ test "Undo doesn't take back what another tab did a moment ago" {
 test "choosing a rhythm doesn't make another tab's latest gold this tab's to undo" {
   tab = open_tab("/")
   press(tab, second_spot)
-  keep_gold(tab, heaped_on_dusk(3), is_heard: false)
+  save_gold(tab, heaped_on_dusk(3), is_heard: false)
   tab.click("Rain, 4 : 5 : 6")
   expect pot(tab) == 105 and tab.is_disabled("Undo")
 }
@@ -52,7 +54,7 @@ test "choosing a rhythm doesn't make another tab's latest gold this tab's to und
 test "Start over can still be undone after another tab has chosen a rhythm" {
   first = open_tab("/")
   second = open_tab("/")
-  keep_gold(first, heaped_on_dusk(3))
+  save_gold(first, heaped_on_dusk(3))
   first.click("Start over")
   second.click("Rain, 4 : 5 : 6")
   expect first.is_enabled("Undo")
@@ -60,14 +62,10 @@ test "Start over can still be undone after another tab has chosen a rhythm" {
   expect pot(first) == 105 and first.attribute("Rain, 4 : 5 : 6", "aria-pressed") == "true"
 }
 
-fn saved_work(tab: BrowserTab) -> Work {
-  json.try_decode<Work>(tab.stored(:local, "work") else "") else panic("the work has been saved")
-}
-
 test "Undo brings back all of this tab's work, unless another tab has changed the gold" {
   set_time_limit(120s)
   tab = open_tab("/")
-  keep_gold(tab, heaped_on_dusk(3))
+  save_gold(tab, heaped_on_dusk(3))
   buttons = each<List<Text>>(
     ["Paint the suggested dab → 48.0"],
     ["Scrape Dusk bare"],
@@ -83,7 +81,7 @@ test "Undo brings back all of this tab's work, unless another tab has changed th
     Work { ..ours, gold: heaped_on_dusk(7) },
   )
 
-  tab.store(:local, "work", json.encode(theirs), is_heard: each(true, false))
+  save_work(tab, theirs, is_heard: each(true, false))
   tab.press("ctrl+z")
   expected = if theirs.gold == ours.gold { heaped_on_dusk(3) } else { theirs.gold }
   expect saved_work(tab) == Work { ..theirs, gold: expected } and tab.is_disabled("Undo")
@@ -151,7 +149,7 @@ test "Undo takes back whole strokes, however fingers, Undo and another tab come 
   set_time_limit(180s)
   var dice = random.new(each(1, 2, 3, 4)), model = Table {}
   tab = open_tab("/")
-  keep_gold(tab, model.gold)
+  save_gold(tab, model.gold)
   tab.click("Suggest dabs")
   var places = Map<Bowl, Int>()
   for _ in 0..60 {
@@ -164,7 +162,7 @@ test "Undo takes back whole strokes, however fingers, Undo and another tab come 
       }
       (2, _) => {
         model.paint_in_another_tab()
-        keep_gold(tab, model.gold, is_heard: dice.chance(0.5))
+        save_gold(tab, model.gold, is_heard: dice.chance(0.5))
       }
       (_, none) => {
         in_hand = Tool.all[dice.below(2)]
@@ -227,8 +225,8 @@ test "a press that moves no gold leaves nothing to undo" {
   )
 
   tab = open_tab("/")
-  keep_gold(tab, heaped_on_dusk(3))
-  keep_gold(tab, latest, is_heard: false)
+  save_gold(tab, heaped_on_dusk(3))
+  save_gold(tab, latest, is_heard: false)
   tab.click(button)
   if button == "Scrape" { press(tab, second_spot) }
   expect pot(tab) == latest.pot and tab.is_disabled("Undo")
@@ -240,7 +238,7 @@ fn reordered(gold: Gold) -> Gold {
 
 test "Start over is a step of Undo if the starting gold was painted in another order" {
   tab = open_tab("/")
-  keep_gold(tab, reordered(Gold.as_mended()))
+  save_gold(tab, reordered(Gold.as_mended()))
   tab.click("Start over")
   expect tab.is_disabled("Start over")
   tab.click("Undo")
@@ -251,6 +249,6 @@ test "there's nothing to undo once another tab has put the dabs in another order
   tab = open_tab("/")
   tab.click("Scrape Dusk bare")
   expect tab.is_enabled("Undo")
-  keep_gold(tab, reordered(saved_work(tab).gold))
+  save_gold(tab, reordered(saved_work(tab).gold))
   expect tab.is_disabled("Undo")
 }

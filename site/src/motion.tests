@@ -1,5 +1,5 @@
 import test_tabs { BrowserTab, css, open_tab, wait }
-import ./helpers { FakeLoudspeakers, heaped_on, heaped_on_dusk, keep_gold }
+import ./helpers { FakeLoudspeakers, heaped_on, heaped_on_dusk, save_gold }
 import ./speaker { Loudspeakers }
 
 with test_tabs, Loudspeakers = FakeLoudspeakers {}
@@ -14,7 +14,7 @@ fn dusk_halo(tab: BrowserTab) -> F64 { opacity(tab, ".dusk .halo") }
 // Five dabs at the rim make 60 pulses a minute.
 test "the halo dims and brightens with the pulse" {
   tab = open_tab("/")
-  keep_gold(tab, heaped_on_dusk(5))
+  save_gold(tab, heaped_on_dusk(5))
   expect dusk_halo(tab) == 0.0
   tab.click("Strike Dusk")
   wait(500ms)
@@ -27,7 +27,7 @@ test "the halo is steady for a still point, an even bowl, or a pulse that's fast
   (dabs, button) =
     each((5, "Strike a still point of Dusk"), (0, "Strike Dusk"), (25, "Strike Dusk"))
   tab = open_tab("/")
-  keep_gold(tab, heaped_on_dusk(dabs))
+  save_gold(tab, heaped_on_dusk(dabs))
   tab.click(button)
   wait(500ms)
   expect dusk_halo(tab) > 0.8 and tab.count(css(".ripple")) == 0
@@ -36,7 +36,7 @@ test "the halo is steady for a still point, an even bowl, or a pulse that's fast
 test "only the bowl that's struck lights up, and it dims with its own pulse" {
   struck = each(Bowl.all)
   tab = open_tab("/")
-  keep_gold(tab, heaped_on(struck, 5))
+  save_gold(tab, heaped_on(struck, 5))
   tab.click("Strike {struck.title}")
   for light in [".halo", ".glow"] {
     expect Bowl.all.map(bowl => opacity(tab, ".{bowl.name} {light}"))
@@ -51,7 +51,7 @@ test "only the bowl that's struck lights up, and it dims with its own pulse" {
 test "a bowl's light and its rim flicker three times a second, and no faster" {
   (dabs, looks) = each((15, 4), (16, 1))
   tab = open_tab("/")
-  keep_gold(tab, heaped_on_dusk(dabs))
+  save_gold(tab, heaped_on_dusk(dabs))
   tab.click("Play all three")
   wait(2s)
   var halos = Set<Text>(), glows = Set<Text>(), rims = Set<Text>()
@@ -68,7 +68,7 @@ test "a bowl's light and its rim flicker three times a second, and no faster" {
 // A lone dab at 305° is on the heavy side, and the rim is at rest there 45° on, at 350°.
 test "a strike on a still point swings the rim there, and leaves it at rest at the next one" {
   tab = open_tab("/")
-  keep_gold(tab, heaped_on_dusk(1))
+  save_gold(tab, heaped_on_dusk(1))
   tab.click("Strike a still point of Dusk")
   rim = tab.attribute(css(".dusk .blur"), "d") else ""
   expect rim.contains("L -134 -69.2 ") and rim.contains("L -26.4 -110.3 ")
@@ -91,7 +91,7 @@ fn look(tab: BrowserTab) -> List<Text> {
 
 // A look every tenth of a second, through a strike, a dab, a rub and a hush.
 fn film(tab: BrowserTab) -> List<List<Text>> {
-  keep_gold(tab, heaped_on_dusk(10))
+  save_gold(tab, heaped_on_dusk(10))
   var looks = List<List<Text>>()
   for (button, tenths) in [
     ("Strike Dusk", 4),

@@ -4,7 +4,7 @@ import test_tabs { BrowserTab, css, open_tab, role }
 import ./bowls { Bowl }
 import ./gold { Dab, Gold }
 import ./helpers {
-  captions, follow_suggestions, keep_as, keep_gold, names, open_with_seven, pot, rates, seven,
+  captions, follow_suggestions, keep_as, names, open_with_seven, pot, rates, save_gold, seven,
   shelve, targets,
 }
 import ./rhythms { Preset }
@@ -184,7 +184,7 @@ test "an offer says how long Undo lasts, and its warning follows another tab's g
 
 test "an offer goes by the latest work and shelf, though no news of them has come" {
   tab = open_tab("/")
-  keep_gold(tab, Gold(), is_heard: false)
+  save_gold(tab, Gold(), is_heard: false)
   is_kept = each(true, false)
   if is_kept {
     shelve(tab, "Bare", 1, tuning: Tuning { ..seven(), gold: Gold() }, is_heard: false)
@@ -239,7 +239,7 @@ test "an offer warns exactly when taking it would lose the gold for good" {
     shelve(tab, "N{number}", number, tuning: tuning)
   }
 
-  keep_gold(tab, draw_gold(edit dice))
+  save_gold(tab, draw_gold(edit dice))
   (mine, was_warned) = (saved_dabs(tab), warns(tab))
   var is_lost = true
   ways_back = ["Start over", "Shelf"] + List.filled_by(kept, number => "Bring back N{number}")

@@ -1,6 +1,6 @@
 import test_tabs { BoundingBox, BrowserTab, becomes_true, css, open_blank_tab, open_tab, role }
 import ./bowls { Bowl }
-import ./helpers { compose, heaped_on_dusk, keep_gold, rates, shelve, targets }
+import ./helpers { compose, heaped_on_dusk, rates, save_gold, shelve, targets }
 
 with test_tabs
 
@@ -89,7 +89,7 @@ test "a tap brings back one bowl, and its tick fits its button" {
 
 test "a phone's ribbons are the same ones, each with its own bowl" {
   tab = open_tab("/")
-  keep_gold(tab, heaped_on_dusk(4))
+  save_gold(tab, heaped_on_dusk(4))
   outlines = Bowl.all.map(bowl => tab.attribute(css(".{bowl.name} .ribbon"), "d"))
   tab.resize(390, 844)
   expect Bowl.all.map(bowl => tab.attribute(css(".station.{bowl.name} .ribbon"), "d")) == outlines
@@ -170,7 +170,7 @@ test "no dialog's words or controls lie over each other, or run off its side" {
   width = each(1280, 390, 320)
   tab.resize(width, 844)
   for number in 1..=12 { shelve(tab, "{"W".repeat(28)}{number}", number) }
-  keep_gold(tab, heaped_on_dusk(4))
+  save_gold(tab, heaped_on_dusk(4))
   for (dialog, opener) in [
     (".help", "How it works"),
     (".composer", css(".compose")),

@@ -1,5 +1,5 @@
 import test_tabs { BrowserTab, css, open_tab, wait }
-import ./helpers { FakeLoudspeakers, heaped_on, heaped_on_dusk, keep_gold }
+import ./helpers { FakeLoudspeakers, heaped_on, heaped_on_dusk, save_gold }
 import ./speaker { Loudspeakers }
 
 with test_tabs, Loudspeakers = FakeLoudspeakers {}
@@ -14,18 +14,18 @@ test "each ribbon has a dot for each beat of three bars, and one to end on" {
 // Three bars of Lilt last 7.5 seconds, so four dabs at the rim, for 48 a minute, make six pulses.
 test "a ribbon swells on its dots only when its bowl is in time" {
   tab = open_tab("/")
-  keep_gold(tab, heaped_on_dusk(4))
+  save_gold(tab, heaped_on_dusk(4))
   expect tab.count(css(".dusk .beat[cx='100']")) == 1 and tab.count(css(".dusk.gilded")) == 1
   expect dusk_ribbon(tab).contains("L 100 -14 ") and dusk_ribbon(tab).contains("L 150 0 ")
 
-  keep_gold(tab, heaped_on_dusk(2))
+  save_gold(tab, heaped_on_dusk(2))
   expect dusk_ribbon(tab).contains("L 100 0 ") and tab.count(css(".gilded")) == 0
 }
 
 test "the playhead crosses a bar in a bar's time" {
   set_time_limit(120s)
   tab = open_tab("/")
-  keep_gold(tab, heaped_on_dusk(4))
+  save_gold(tab, heaped_on_dusk(4))
   tab.click("Play all three")
   wait(2500ms)
   x = tab.attribute(css(".playhead"), "x")?.to_float() else panic("only Dusk has a playhead")
@@ -44,7 +44,7 @@ test "playing all three starts the pulses afresh" {
 test "each ribbon shows its own bowl's pulse, against that bowl's target" {
   (bowl, dabs, dip) = each((Bowl.dusk, 4, 50), (:tide, 6, 100), (:frost, 8, 25))
   tab = open_tab("/")
-  keep_gold(tab, heaped_on(bowl, dabs))
+  save_gold(tab, heaped_on(bowl, dabs))
   tab.click("Strike {bowl.title}")
   expect tab.count(css(".gilded")) == 1 and tab.count(css(".{bowl.name}.gilded .playhead")) == 1
   for other in Bowl.all {
@@ -55,7 +55,7 @@ test "each ribbon shows its own bowl's pulse, against that bowl's target" {
 
 test "a very fast pulse doesn't look like none" {
   tab = open_tab("/")
-  keep_gold(tab, heaped_on_dusk(108))
+  save_gold(tab, heaped_on_dusk(108))
   outlines = Bowl.all.map(bowl => tab.attribute(css(".{bowl.name} .ribbon"), "d"))
   expect outlines[0] != outlines[1] and outlines[1] == outlines[2]
   expect tab.texts(css(".remark")) == ["too fast to draw", "no pulse", "no pulse"]
@@ -64,8 +64,8 @@ test "a very fast pulse doesn't look like none" {
 // Fifty dabs at the rim make 600 pulses a minute, which is 25 in a bar of Lilt.
 test "a ribbon shows up to 25 swells in a bar" {
   tab = open_tab("/")
-  keep_gold(tab, heaped_on_dusk(50))
+  save_gold(tab, heaped_on_dusk(50))
   expect tab.count(css(".dusk .remark")) == 0 and dusk_ribbon(tab).contains("L 4 0 ")
-  keep_gold(tab, heaped_on_dusk(51))
+  save_gold(tab, heaped_on_dusk(51))
   expect tab.texts(css(".dusk .remark")) == ["too fast to draw"]
 }

@@ -1,7 +1,7 @@
 import json
 import test_tabs { BrowserTab, css, open_blank_tab, open_tab, wait }
 import ./gold { Gold }
-import ./helpers { heaped_on_dusk, keep_gold, outer_spot, pot, press, rates, second_spot }
+import ./helpers { heaped_on_dusk, outer_spot, pot, press, rates, save_gold, second_spot, targets }
 
 with test_tabs
 
@@ -27,6 +27,19 @@ test "work that was saved when there were only six rhythms opens as it was" {
     for step in ["Start over", "Undo"] { tab.click(step) }
     tab.reload()
   }
+}
+
+test "work that another tab saves in the old form is taken up, with Lilt if it names no rhythm" {
+  set_time_limit(120s)
+  (field, shown) =
+    each<(Text, List<Text>)>(("", ["48", "72", "96"]), (`,"rhythm":"steps"`, ["30", "60", "90"]))
+  tab = open_tab("/")
+  for step in ["Rain, 4 : 5 : 6", "Scrape Tide bare"] { tab.click(step) }
+  old_form = "\{\"gold\":{json.encode(heaped_on_dusk(3))}{field}}"
+  tab.store(:local, "work", old_form, is_heard: each(true, false))
+  for step in ["Scrape Dusk bare", "Undo"] { tab.click(step) }
+  expect rates(tab) == ["36.0", "0.0", "0.0"] and targets(tab) == shown
+  expect tab.is_disabled("Undo") and not says_work_is_unread(tab)
 }
 
 test "saved gold that doesn't add up is set aside" {
@@ -85,7 +98,7 @@ test "any work that can't be read gets a notice, and no other does" {
 
 test "work isn't set aside without a notice, even by the first change that comes upon it" {
   tab = open_tab("/")
-  if each(true, false) { keep_gold(tab, Gold.as_mended()) }
+  if each(true, false) { save_gold(tab, Gold.as_mended()) }
   tab.store(:local, "work", "\{broken", is_heard: false)
   tab.click(each<Text>("Rain, 4 : 5 : 6", "Scrape Dusk bare", css(".dusk .advice button")))
   expect tab.stored(:local, "work.unread") == "\{broken" and says_work_is_unread(tab)
@@ -101,7 +114,7 @@ test "the notice stays until it's dismissed, and returns only while the work is 
   expect says_work_is_unread(tab)
   tab.click("Dismiss")
   tab.click("Undo")
-  keep_gold(tab, heaped_on_dusk(3))
+  save_gold(tab, heaped_on_dusk(3))
   expect not says_work_is_unread(tab)
 }
 

@@ -1,6 +1,6 @@
 import test_tabs { BrowserTab, css, open_tab, role }
 import ./helpers {
-  captions, heaped_on_dusk, keep_as, keep_gold, names, open_with_seven, pot, shelve,
+  captions, heaped_on_dusk, keep_as, names, open_with_seven, pot, save_gold, shelve,
 }
 
 with test_tabs
@@ -81,7 +81,7 @@ test "a thirteenth tuning is refused, even if another tab has only just kept the
 
 test "Keep shelves the tuning that's shown, even if another tab has just changed the gold" {
   tab = open_tab("/")
-  keep_gold(tab, heaped_on_dusk(3), is_heard: false)
+  save_gold(tab, heaped_on_dusk(3), is_heard: false)
   tab.click("Shelf")
   expect refusal(tab, "Shown").is_empty()
   expect tab.texts(css(".tuning .rates")) == ["Dusk 37.2 Tide 18.0 Frost 21.0"]
@@ -133,7 +133,7 @@ fn set_aside_texts(tab: BrowserTab) -> List<Text> {
 test "a tuning that can't be read gets a notice, and costs neither the others nor the bowls" {
   set_time_limit(120s)
   tab = open_tab("/")
-  keep_gold(tab, heaped_on_dusk(3))
+  save_gold(tab, heaped_on_dusk(3))
   for number in 1..=12 { shelve(tab, "N{number}", number) }
   text = tab.stored(:local, "shelf/5") else panic("it has just been kept")
   spoiled = each<Text>(

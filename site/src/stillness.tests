@@ -1,5 +1,5 @@
 import test_tabs { css, open_tab }
-import ./helpers { heaped_on, heaped_on_dusk, keep_gold, only_caption_is }
+import ./helpers { heaped_on, heaped_on_dusk, only_caption_is, save_gold }
 import ./bowls { Bowl }
 
 with test_tabs
@@ -14,7 +14,7 @@ test "the still points are drawn where the gold puts them, and an even bowl has 
   }
 
   // A lone dab at 305° has a still point on the rim beside it.
-  keep_gold(tab, heaped_on_dusk(1))
+  save_gold(tab, heaped_on_dusk(1))
   expect tab.count(css(".dusk .still-point[transform='translate(-125 -64)']")) == 1
   expect tab.count(css(".still-point")) == 8
 }
@@ -22,7 +22,7 @@ test "the still points are drawn where the gold puts them, and an even bowl has 
 // At 305° and 1.04 of the rim's radius.
 test "the petals close in on the rim at a still point" {
   tab = open_tab("/")
-  keep_gold(tab, heaped_on_dusk(1))
+  save_gold(tab, heaped_on_dusk(1))
   expect (tab.attribute(css(".petals"), "d") else "").contains("L -129.5 -66.8 ")
 }
 
@@ -35,7 +35,7 @@ test "each bowl's diamonds are its own still points, as the caption says and a s
   )
 
   tab = open_tab("/")
-  keep_gold(tab, heaped_on(bowl, 1))
+  save_gold(tab, heaped_on(bowl, 1))
   expect tab.count(css(".{bowl.name} .still-point[transform='translate({still.0} {still.1})']"))
     == 1
   expect tab.count(css(".still-point")) == 8

@@ -1,10 +1,10 @@
-import json
 import random
 import test_tabs { BrowserTab, css, open_tab }
 import ./advice { advise }
 import ./gold { Dab, Gold, Tool }
-import ./helpers { captions, heaped_on_dusk, keep_gold, point, pot, press, rates }
+import ./helpers { captions, heaped_on_dusk, point, pot, press, rates, save_gold, save_work }
 import ./rhythms { Preset }
+import ./work { Work }
 
 with test_tabs
 
@@ -57,7 +57,7 @@ test "each bowl names its target" {
 
 test "the mark on the seam is the dab that the button names" {
   tab = open_tab("/")
-  keep_gold(tab, heaped_on_dusk(3))
+  save_gold(tab, heaped_on_dusk(3))
   expect tab.texts(css(".dusk .advice")) == ["Paint the suggested dab → 48.0"]
   expect tab.attribute(css(".dusk .suggested"), "transform") == "translate(-107 -48)"
   press(tab, (-107.0, -48.0))
@@ -101,7 +101,7 @@ test "a pointer that's at rest stops showing a dab once the ring has gone from u
 
 test "with the pot empty, a bowl is told to give gold up, or that it has to wait for some" {
   tab = open_tab("/")
-  keep_gold(tab, heaped_on_dusk(108))
+  save_gold(tab, heaped_on_dusk(108))
   expect tab.texts(css(".advice"))[..2] == [
     "Scrape the suggested dab → 1284.0",
     "No one dab helps. Scrape some gold back into the pot.",
@@ -110,7 +110,7 @@ test "with the pot empty, a bowl is told to give gold up, or that it has to wait
 
 test "a mark shows only with the tool that it needs" {
   tab = open_tab("/")
-  keep_gold(tab, heaped_on_dusk(5))
+  save_gold(tab, heaped_on_dusk(5))
   expect tab.texts(css(".suggested")) == ["dab", "dab"]
   tab.click("Scrape")
   expect tab.texts(css(".suggested")) == ["scrape"]
@@ -139,11 +139,6 @@ const notice = "Another tab changed the work, so that suggestion no longer holds
 
 fn notices(tab: BrowserTab) -> List<Text> {
   tab.texts(css(".toast")).map(text => text.replace("×", "").trim())
-}
-
-fn keep_work(tab: BrowserTab, gold: Gold, preset: Preset, is_heard: Bool = true) {
-  work = "\{\"gold\":{json.encode(gold)},\"rhythm\":{json.encode(preset)}}"
-  tab.store(:local, "work", work, is_heard: is_heard)
 }
 
 fn suggested(gold: Gold, bowl: Bowl, preset: Preset) -> Move? {
@@ -181,7 +176,7 @@ fn take_dusks_first(tab: BrowserTab, way: Way) {
 
 test "a suggestion that another tab has just taken isn't taken again" {
   tab = open_tab("/")
-  keep_gold(tab, with_first_dab_on(:dusk), is_heard: false)
+  save_gold(tab, with_first_dab_on(:dusk), is_heard: false)
   take_dusks_first(tab, each(Way.all))
   expect rates(tab)[0] == "48.1" and tab.texts(css(".dusk .advice")) == ["In time"]
   expect pot(tab) == 85 and notices(tab) == [notice] and tab.is_disabled("Undo")
@@ -189,7 +184,7 @@ test "a suggestion that another tab has just taken isn't taken again" {
 
 test "a suggestion for a rhythm that another tab has just left isn't taken" {
   tab = open_tab("/")
-  keep_work(tab, Gold.as_mended(), :steps, is_heard: false)
+  save_work(tab, Work { gold: Gold.as_mended(), rhythm: Preset.steps.rhythm() }, is_heard: false)
   take_dusks_first(tab, each(Way.all))
   expect tab.texts(css(".dusk .rate")) == ["37.2 pulses a minute, aiming for 30"]
   expect pot(tab) == 86 and notices(tab) == [notice]
@@ -197,7 +192,7 @@ test "a suggestion for a rhythm that another tab has just left isn't taken" {
 
 test "a suggestion is taken as usual when another tab has just painted another bowl" {
   tab = open_tab("/")
-  keep_gold(tab, with_first_dab_on(:tide), is_heard: false)
+  save_gold(tab, with_first_dab_on(:tide), is_heard: false)
   take_dusks_first(tab, each(Way.all))
   expect rates(tab) == ["48.1", "29.9", "21.0"] and pot(tab) == 84 and notices(tab).is_empty()
   tab.click("Undo")
@@ -227,7 +222,7 @@ test "whatever another tab has done, a suggestion moves gold only if it's still 
     }
 
     move = suggested(gold, bowl, preset) else continue
-    keep_work(tab, gold, preset)
+    save_work(tab, Work { gold, rhythm: preset.rhythm() })
     tab.press(if move.tool == :brush { "b" } else { "x" })
     match Meddling.all[round % 6] {
       :takes_it => gold.make(move)
@@ -238,7 +233,7 @@ test "whatever another tab has done, a suggestion moves gold only if it's still 
       :chooses => preset = Preset.all[dice.below(6)]
     }
 
-    keep_work(tab, gold, preset, is_heard: false)
+    save_work(tab, Work { gold, rhythm: preset.rhythm() }, is_heard: false)
     take_suggestion(tab, bowl, move, way)
     if pot(tab) != gold.pot {
       target = F64(preset.rhythm().target(bowl)) / 10.0
@@ -258,8 +253,8 @@ test "whatever another tab has done, a suggestion moves gold only if it's still 
 
 test "a press on a ring that no longer holds doesn't go on as a stroke" {
   tab = open_tab("/")
-  keep_gold(tab, heaped_on_dusk(3))
-  keep_gold(tab, heaped_on_dusk(4), is_heard: false)
+  save_gold(tab, heaped_on_dusk(3))
+  save_gold(tab, heaped_on_dusk(4), is_heard: false)
   point(tab, helpers.outer_spot)
   tab.pointer_down()
   point(tab, helpers.third_spot)

@@ -1,7 +1,7 @@
 // The rates here were worked out apart from the page, by the textbook formula.
 import test_tabs { BrowserTab, css, open_tab, wait }
 import ./helpers {
-  captions, dusk, heaped_on_dusk, keep_gold, only_caption_is, outer_spot, point, pot, rates,
+  captions, dusk, heaped_on_dusk, only_caption_is, outer_spot, point, pot, rates, save_gold,
   second_spot, third_spot,
 }
 
@@ -146,7 +146,7 @@ test "no key on any control moves more gold for being held" {
   )
 
   tab = open_tab("/")
-  keep_gold(tab, heaped_on_dusk(8))
+  save_gold(tab, heaped_on_dusk(8))
   for step in ["right", "enter", "enter"] { tab.press_in(dusk, step) }
   if control != dusk { tab.focus(control) }
   hold(tab, key, 3)
@@ -183,7 +183,7 @@ test "a bowl leaves the browser's shortcuts alone, such as Alt and an arrow for 
 
 test "an empty pot paints nothing, and says why" {
   tab = open_tab("/")
-  keep_gold(tab, heaped_on_dusk(107))
+  save_gold(tab, heaped_on_dusk(107))
   tab.press_in(dusk, "right")
   for _ in 0..2 { tab.press("enter") }
   expect pot(tab) == 0 and captions(tab) == ["The pot is empty"]
@@ -194,7 +194,7 @@ test "a notice never covers the tools" {
   (width, height) = each((390, 800), (768, 1024), (1280, 720))
   tab = open_tab("/")
   tab.resize(width, height)
-  keep_gold(tab, heaped_on_dusk(108))
+  save_gold(tab, heaped_on_dusk(108))
   tab.press_in(dusk, "right")
   tab.press("enter")
   tab.focus("Start over")
@@ -225,9 +225,9 @@ test "a stroke ends when the bowl loses the focus" {
 
 test "a heap of eight dabs is twice as wide as one dab" {
   tab = open_tab("/")
-  keep_gold(tab, heaped_on_dusk(1))
+  save_gold(tab, heaped_on_dusk(1))
   expect tab.attribute(css(".heap"), "r") == "4.8"
-  keep_gold(tab, heaped_on_dusk(8))
+  save_gold(tab, heaped_on_dusk(8))
   expect tab.attribute(css(".heap"), "r") == "9.6"
 }
 
