@@ -1,3 +1,4 @@
+import ./helpers { paint }
 import ./pulse { Spot }
 import ./rhythms { Preset, Rhythm }
 
@@ -10,10 +11,6 @@ fn follow_suggestions(edit gold: Gold, bowl: Bowl, target: Rate) -> Int {
   }
 
   count
-}
-
-fn paint(bowl: Bowl, index: Int) -> Move {
-  Move { tool: :brush, dab: Dab { bowl, spot: bowl.spots()[index % bowl.spots().size] } }
 }
 
 test "suggestions reach each of the six, from mended bowls or bare ones" {
@@ -66,7 +63,7 @@ test "suggestions rescue any bowl, while the pot lasts" (
   daubs: List<u8>,
 ) {
   var gold = Gold()
-  for index in daubs { gold.make(paint(bowl, index)) }
+  for index in daubs { gold.make(paint(bowl, Int(index) % bowl.spots().size)) }
   _ = follow_suggestions(edit gold, bowl, rhythm.target(bowl))
   expect advise(gold, bowl, rhythm.target(bowl)) == :in_time or gold.pot == 0
 }

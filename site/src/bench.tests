@@ -1,6 +1,5 @@
 import test_tabs { css, open_tab, wait }
-import ./gold { Dab }
-import ./helpers { captions, heaped_on_dusk, pot, press, rates, save_gold, second_spot }
+import ./helpers { captions, heaped_on_dusk, paint, pot, press, rates, save_gold, second_spot }
 
 with test_tabs
 
@@ -27,9 +26,7 @@ test "a dab is refused, and says so, if another tab emptied the pot a moment ago
 fn in_unison() -> Gold {
   var heaps = Gold()
   for bowl in Bowl.all {
-    for _ in 0..5 {
-      heaps.make(Move { tool: :brush, dab: Dab { bowl, spot: bowl.spots()[0] } })
-    }
+    for _ in 0..5 { heaps.make(paint(bowl, 0)) }
   }
 
   heaps

@@ -2,11 +2,11 @@ import random
 import test_tabs { BrowserTab, css, open_tab, wait }
 import ./advice { advise }
 import ./bowls { Bowl }
-import ./gold { Dab, Gold, Move }
+import ./gold { Gold }
 import ./helpers {
-  captions, compose, follow_suggestions, heaped_on_dusk, keep_as, names, only_caption_is,
-  open_with_seven, outer_spot, pot, press, rates, save_gold, second_spot, seven, shelve, targets,
-  third_spot, tuned_to,
+  captions, compose, follow_suggestions, heaped_on_dusk, keep_as, marked, names, only_caption_is,
+  open_with_seven, outer_spot, paint, pot, press, rates, save_gold, second_spot, seven, shelve,
+  targets, third_spot, ticked, tuned_to,
 }
 import ./rhythms { Preset, Rhythm }
 import ./tunings { Tuning }
@@ -15,13 +15,6 @@ with test_tabs
 
 fn bring_back(tab: BrowserTab, name: Str) {
   for step in ["Shelf", "Bring back {name}", "Close"] { tab.click(step) }
-}
-
-fn marked(tab: BrowserTab) -> List<Text> {
-  tab.click("Shelf")
-  shown = tab.texts(css(".marked h3"))
-  tab.click("Close")
-  shown
 }
 
 fn ratio(tab: BrowserTab) -> Text {
@@ -146,13 +139,6 @@ fn bowl_button(name: Str, bowl: Bowl) -> Text {
 
 fn bring_back_bowl(tab: BrowserTab, name: Str, bowl: Bowl) {
   for step in ["Shelf", bowl_button(name, bowl), "Close"] { tab.click(step) }
-}
-
-fn ticked(tab: BrowserTab) -> List<Text> {
-  tab.click("Shelf")
-  shown = tab.texts(css(".ticked"))
-  tab.click("Close")
-  shown
 }
 
 fn hush(tab: BrowserTab) {
@@ -297,8 +283,7 @@ test "a bowl is ticked for its gold and not its rate, and the ticks follow anoth
   shelve(tab, "Heap", 1, tuning: Tuning { ..seven(), gold: heaped_on_dusk(1) })
   tab.click("Shelf")
   expect tab.count(css(".ticked")) == 0
-  far_rim = Dab { bowl: :dusk, spot: Bowl.dusk.spots()[12] }
-  save_gold(tab, Gold().after(Move { tool: :brush, dab: far_rim }))
+  save_gold(tab, Gold().after(paint(:dusk, 12)))
   expect tab.texts(css(".rates")) == List.filled(2, Text("Dusk 12.0 Tide 0.0 Frost 0.0"))
   expect tab.texts(css(".ticked:has(svg)")) == ["Tide", "Frost"]
   expect Bowl.all.map(bowl => tab.name_of(bowl_button("Heap", bowl))) == [
@@ -383,8 +368,7 @@ test "two tabs that keep, remove, bring back, paint, choose and undo agree with 
       (0 | 1, _) => {
         tab.focus("Play all three")
         for key in ["right", "enter"] { tab.press_in("{bowl.title} bowl", key) }
-        move = Move { tool: :brush, dab: Dab { bowl, spot: bowl.spots()[0] } }
-        model.change(who, Tuning { ..model.now, gold: model.now.gold.after(move) })
+        model.change(who, Tuning { ..model.now, gold: model.now.gold.after(paint(bowl, 0)) })
       }
       (2, _) => {
         preset = Preset.all[dice.below(3)]

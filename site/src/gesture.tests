@@ -1,4 +1,4 @@
-import ./gold { Dab, Move }
+import ./helpers { paint }
 import ./perspective { heap_radius, mark_radius, place }
 
 test "every spot can be aimed at, and no seam gets in the way of the rim" {
@@ -78,10 +78,8 @@ test "a press on any corner of a still point's diamond is a strike with no pulse
 // One spot has a heap, and all the others have a dab each or none.
 fn heaped(bowl: Bowl, heap: Spot, dabs: Int, on_others: Int) -> Gold {
   var gold = Gold()
-  for spot in bowl.spots() {
-    for _ in 0..if spot == heap { dabs } else { on_others } {
-      gold.make(Move { tool: :brush, dab: Dab { bowl, spot } })
-    }
+  for at, spot in bowl.spots() {
+    for _ in 0..if spot == heap { dabs } else { on_others } { gold.make(paint(bowl, at)) }
   }
 
   gold

@@ -1,5 +1,5 @@
 import json
-import ./helpers { heaped_on }
+import ./helpers { heaped_on, paint }
 
 const rim_of_dusk = Dab { bowl: :dusk, spot: Spot { bearing: 305, reach: 86 } }
 const paint_rim = Move { tool: :brush, dab: rim_of_dusk }
@@ -61,16 +61,14 @@ test "a bowl is copied if that takes the last dab, but not if it takes one more"
 }
 
 test "gold that was painted in another order lies the same way, but isn't listed the same way" {
-  paint_next = Move { tool: :brush, dab: Dab { bowl: :dusk, spot: Bowl.dusk.spots()[1] } }
-  ours = Gold().after(paint_rim).after(paint_next)
-  theirs = Gold().after(paint_next).after(paint_rim)
+  ours = Gold().after(paint_rim).after(paint(:dusk, 1))
+  theirs = Gold().after(paint(:dusk, 1)).after(paint_rim)
   expect ours.lies_as(theirs) and not ours.is_listed_as(theirs) and ours.is_listed_as(ours)
 }
 
 test "a bowl that was painted in another order lies the same way, and is left alone" {
-  paint_next = Move { tool: :brush, dab: Dab { bowl: :dusk, spot: Bowl.dusk.spots()[1] } }
-  ours = heaped_on(:tide, 1).after(paint_rim).after(paint_next)
-  theirs = Gold().after(paint_next).after(paint_rim)
+  ours = heaped_on(:tide, 1).after(paint_rim).after(paint(:dusk, 1))
+  theirs = Gold().after(paint(:dusk, 1)).after(paint_rim)
   expect Bowl.all.map(bowl => ours.lies_as_on(bowl, theirs)) == [true, false, true]
   expect with_bowl(ours, :dusk, theirs) == ours
   expect not ours.lies_as_on(:dusk, theirs.after(paint_rim))

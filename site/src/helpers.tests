@@ -70,14 +70,16 @@ pub fn pot(tab: BrowserTab) -> Int {
   beads
 }
 
+// The move that paints a bowl's spot, counting along its seams from 0.
+pub fn paint(bowl: Bowl, place: Int) -> Move {
+  Move { tool: :brush, dab: Dab { bowl, spot: bowl.spots()[place] } }
+}
+
 // Each bowl's first spot is by the rim, where a dab is worth 12 pulses a minute. It lies at 305° on
 // Dusk, 342° on Tide and 268° on Frost.
 pub fn heaped_on(bowl: Bowl, dabs: Int) -> Gold {
   var gold = Gold()
-  for _ in 0..dabs {
-    gold.make(Move { tool: :brush, dab: Dab { bowl, spot: bowl.spots()[0] } })
-  }
-
+  for _ in 0..dabs { gold.make(paint(bowl, 0)) }
   gold
 }
 
@@ -135,12 +137,17 @@ pub fn shelve(
   tab.store(:local, "shelf/{number}", json.encode(kept), is_heard: is_heard)
 }
 
-pub fn names(tab: BrowserTab) -> List<Text> {
+// Opens the shelf to read these parts of it, and closes it again.
+fn on_the_shelf(tab: BrowserTab, selector: Str) -> List<Text> {
   tab.click("Shelf")
-  shown = tab.texts(css(".tuning h3"))
+  shown = tab.texts(css(selector))
   tab.click("Close")
   shown
 }
+
+pub fn names(tab: BrowserTab) -> List<Text> { on_the_shelf(tab, ".tuning h3") }
+pub fn marked(tab: BrowserTab) -> List<Text> { on_the_shelf(tab, ".marked h3") }
+pub fn ticked(tab: BrowserTab) -> List<Text> { on_the_shelf(tab, ".ticked") }
 
 // A page test has its own clock, so one that times a pulse can't go by the real loudspeakers.
 pub data FakeLoudspeakers { late_by: Duration = 0s }

@@ -2,7 +2,7 @@ import random
 import test_tabs { BrowserTab, css, open_tab }
 import ./gold { Dab, Move, Tool }
 import ./helpers {
-  heaped_on_dusk, outer_spot, point, pot, press, rates, save_gold, save_work, saved_work,
+  heaped_on_dusk, outer_spot, paint, point, pot, press, rates, save_gold, save_work, saved_work,
   second_spot,
 }
 import ./perspective { place_spot }
@@ -140,7 +140,7 @@ fn Table.undo(edit self) {
 }
 
 fn Table.paint_in_another_tab(edit self) {
-  @gold.make(Move { tool: :brush, dab: Dab { bowl: :frost, spot: Bowl.frost.spots()[0] } })
+  @gold.make(paint(:frost, 0))
   @earlier.clear()
   if @spell is :whole(_) { @spell = :broken_into }
 }

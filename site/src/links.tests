@@ -1,7 +1,6 @@
 import crc
 import json
-import ./gold { Move }
-import ./helpers { heaped_on_dusk, seven }
+import ./helpers { heaped_on_dusk, paint, seven }
 
 fn named(name: Str, tuning: Tuning) -> Sent {
   Sent { name: Name.of(name) else panic("that isn't a name"), tuning }
@@ -15,11 +14,7 @@ test "a tuning reads back dab for dab, and no shorter piece of its link reads at
   typed: Text,
 ) {
   var gold = Gold()
-  for (bowl, index) in daubs {
-    spot = bowl.spots()[Int(index) % bowl.spots().size]
-    gold.make(Move { tool: :brush, dab: Dab { bowl, spot } })
-  }
-
+  for (bowl, index) in daubs { gold.make(paint(bowl, Int(index) % bowl.spots().size)) }
   sent = named(Name.of(typed) else "<b>é & #1</b>", Tuning { gold, rhythm })
   link = write(sent)
   expect read(link) == sent

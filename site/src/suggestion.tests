@@ -1,8 +1,8 @@
 import random
 import test_tabs { BrowserTab, css, open_tab }
 import ./advice { advise }
-import ./gold { Dab, Gold, Tool }
-import ./helpers { captions, heaped_on_dusk, point, pot, press, rates, save_gold, save_work }
+import ./gold { Gold, Tool }
+import ./helpers { captions, heaped_on_dusk, paint, point, pot, press, rates, save_gold, save_work }
 import ./rhythms { Preset }
 import ./work { Work }
 
@@ -202,7 +202,7 @@ test "a suggestion is taken as usual when another tab has just painted another b
 fn paint_at_random(edit gold: Gold, dabs: Int, edit dice: random.Rng) {
   for _ in 0..dabs {
     bowl = Bowl.all[dice.below(3)]
-    gold.make(Move { tool: :brush, dab: Dab { bowl, spot: bowl.spots()[dice.below(28)] } })
+    gold.make(paint(bowl, dice.below(28)))
   }
 }
 
@@ -217,9 +217,7 @@ test "whatever another tab has done, a suggestion moves gold only if it's still 
     bowl = Bowl.all[dice.below(3)]
     var gold = Gold(), preset = Preset.all[dice.below(6)]
     paint_at_random(edit gold, dice.below(30), edit dice)
-    for _ in 0..dice.below(12) {
-      gold.make(Move { tool: :brush, dab: Dab { bowl, spot: bowl.spots()[0] } })
-    }
+    for _ in 0..dice.below(12) { gold.make(paint(bowl, 0)) }
 
     move = suggested(gold, bowl, preset) else continue
     save_work(tab, Work { gold, rhythm: preset.rhythm() })

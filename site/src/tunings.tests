@@ -1,5 +1,4 @@
-import ./bowls { Bowl }
-import ./gold { Dab, Move }
+import ./helpers { paint }
 import ./rhythms { Preset }
 
 fn bare() -> Tuning { Tuning { gold: Gold(), rhythm: Preset.lilt.rhythm() } }
@@ -26,10 +25,7 @@ test "a name is taken whatever its capitals, but not whatever its accents" {
 
 fn painted(places: [Int]) -> Tuning {
   var gold = Gold()
-  for place in places {
-    gold.make(Move { tool: :brush, dab: Dab { bowl: :dusk, spot: Bowl.dusk.spots()[place] } })
-  }
-
+  for place in places { gold.make(paint(:dusk, place)) }
   Tuning { ..bare(), gold }
 }
 
