@@ -1,5 +1,5 @@
 import test_tabs { css, open_tab }
-import ./helpers { pot }
+import ./helpers { bottom, compose, pot }
 
 with test_tabs
 
@@ -22,6 +22,13 @@ test "the mender's dabs are drawn on their seams" {
 
   // Dusk's first dab is at a bearing of 305°, and 86 hundredths of the way out.
   expect tab.count(css(".dusk .heap[cx='-107.1'][cy='-48']")) == 1
+}
+
+test "at 1280 by 800, the bowls, the ribbons and the pot fit without scrolling" {
+  tab = open_tab("/")
+  if each(true, false) { compose(tab, "9", "9", "9", "20") }
+  expect bottom(tab.bounding_box(css("main"))) <= 800.0 and tab.count(css(".ribbons .ribbon")) == 3
+  expect not tab.overflows_horizontally(css("html"))
 }
 
 test "the page fits a phone and a tablet, with the tools in reach" {

@@ -1,6 +1,6 @@
 // Steps and questions that the page tests share.
 import json
-import test_tabs { BrowserTab, css, open_tab, role }
+import test_tabs { BoundingBox, BrowserTab, css, open_blank_tab, open_tab, role }
 import ./advice { advise }
 import ./bowls { Bowl }
 import ./gold { Dab, Gold, Move }
@@ -148,6 +148,23 @@ fn on_the_shelf(tab: BrowserTab, selector: Str) -> List<Text> {
 pub fn names(tab: BrowserTab) -> List<Text> { on_the_shelf(tab, ".tuning h3") }
 pub fn marked(tab: BrowserTab) -> List<Text> { on_the_shelf(tab, ".marked h3") }
 pub fn ticked(tab: BrowserTab) -> List<Text> { on_the_shelf(tab, ".ticked") }
+
+// A touch screen has larger text and controls.
+pub fn open_with_touch(width: Int) -> BrowserTab {
+  tab = open_blank_tab()
+  tab.add_touch_screen()
+  tab.visit("/")
+  tab.resize(width, 844)
+  tab
+}
+
+pub fn bottom(box: BoundingBox) -> F64 { box.y + box.height }
+
+// Scrolling stops on whole pixels, so less than one doesn't count.
+pub fn overlap(a: BoundingBox, b: BoundingBox) -> Bool {
+  min(bottom(a), bottom(b)) - max(a.y, b.y) >= 1.0
+    and min(a.x + a.width, b.x + b.width) - max(a.x, b.x) >= 1.0
+}
 
 // A page test has its own clock, so one that times a pulse can't go by the real loudspeakers.
 pub data FakeLoudspeakers { late_by: Duration = 0s }
