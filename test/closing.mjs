@@ -3,9 +3,10 @@
 import assert from "node:assert/strict";
 import { test } from "node:test";
 import { setTimeout as sleep } from "node:timers/promises";
-import { button, pot, shelvedHeap, shown } from "./support/bowls.mjs";
+import { button, pot, shown } from "./support/bowls.mjs";
 import { until, visit } from "./support/chromium.mjs";
 import { device } from "./support/ear.mjs";
+import { heap, oldWork, shelved } from "./support/saved.mjs";
 
 const help = "header .row button.ghost";
 
@@ -85,11 +86,12 @@ function state() {
   return { saved: { ...localStorage }, hasSounded: "tapped" in window, open };
 }
 
-const unkeptWork = `localStorage.work = '{"gold":{"pot":107,"dabs":[{"bowl":"tide","spot":{"bearing":342,"reach":86}}]}}';`;
+// The work isn't kept, so an offer has its button for the shelf.
+const saved = oldWork(heap("tide", 1)) + shelved("Heap", heap("dusk", 108));
 
 for (const [name, { prepare, open, close, light }] of Object.entries(dialogs)) {
   test(`a double click or tap that closes ${name} presses nothing, whatever is behind it`, () =>
-    visit(device() + unkeptWork + shelvedHeap("Heap", 108), async (page) => {
+    visit(device() + saved, async (page) => {
       await page.resize(1280, 800);
       await page.send("Emulation.setEmulatedMedia", { features: [{ name: "prefers-reduced-motion", value: "reduce" }] });
       if (prepare) {

@@ -2,9 +2,10 @@
 // Plays the built page at random while its sound is kept waiting, and compares glow with sound.
 import { test } from "node:test";
 import { setTimeout as sleep } from "node:timers/promises";
-import { assertInStep, button, shelvedHeap, untilAudible } from "./support/bowls.mjs";
+import { assertInStep, button, untilAudible } from "./support/bowls.mjs";
 import { visit } from "./support/chromium.mjs";
-import { delayOf, device, record } from "./support/ear.mjs";
+import { delayOf, device } from "./support/ear.mjs";
+import { heap, shelved } from "./support/saved.mjs";
 
 // Each call gives a whole number below its argument, and a seed repeats them.
 function dice(seed) {
@@ -23,7 +24,7 @@ function answerLate() {
 }
 
 const heaps = { Bare: 0, Slow: 4, Quick: 9, Heap: 108 };
-const shelf = Object.entries(heaps).map(([name, count]) => shelvedHeap(name, count));
+const shelf = Object.entries(heaps).map(([name, count]) => shelved(name, heap("dusk", count), count));
 
 // The shelf stays open, so this presses the buttons behind it too.
 const press = (page, selector) => page.run((it) => document.querySelector(it)?.click(), selector);
@@ -65,8 +66,7 @@ for (const [what, hinder] of Object.entries(hindrances)) {
           await press(page, `${button("Rub Dusk")}[aria-pressed=false]`);
           await press(page, button("Bring back Slow"));
         });
-        await record(page, 1);
-        await assertInStep(page, "Dusk");
+        await assertInStep(page, "Dusk", { settleSeconds: 1 });
       }
     }));
 }
@@ -80,6 +80,5 @@ test("a bowl stays in step if the sound stalls while another's touch is waiting 
     await sleep(100);
     await page.stallSound(300);
     await page.run(() => (window.isBusy = false));
-    await record(page, 1);
-    await assertInStep(page, "Dusk");
+    await assertInStep(page, "Dusk", { settleSeconds: 1 });
   }));

@@ -2,9 +2,10 @@
 // Changes the gold of the built page's singing bowls over and over, and compares glow with sound.
 import assert from "node:assert/strict";
 import { test } from "node:test";
-import { assertInStep, bowls, button, part, shelvedHeap, shown, untilAudible } from "./support/bowls.mjs";
+import { assertInStep, bowls, button, part, shown, untilAudible } from "./support/bowls.mjs";
 import { visit } from "./support/chromium.mjs";
 import { delayOf, device, record } from "./support/ear.mjs";
+import { heap, shelved } from "./support/saved.mjs";
 
 const undo = ".history button:first-child";
 const startOver = ".history button:last-child";
@@ -13,7 +14,7 @@ const startOver = ".history button:last-child";
 const clang = 220 * 8.27;
 
 test("a singing bowl stays in step, with no click or strike, when a heap is brought back and undone", () =>
-  visit(device() + delayOf(0) + shelvedHeap("Heap", 108), async (page) => {
+  visit(device() + delayOf(0) + shelved("Heap", heap("dusk", 108)), async (page) => {
     await page.resize(1280, 800);
     await page.click(button("Rub Dusk"));
     await untilAudible(page);

@@ -4,6 +4,7 @@ import assert from "node:assert/strict";
 import { test } from "node:test";
 import { button, pot, shown } from "./support/bowls.mjs";
 import { until, visit } from "./support/chromium.mjs";
+import { heap, oldWork, shelved } from "./support/saved.mjs";
 
 const names = (page) => page.run(() => [...document.querySelectorAll(".tuning h3")].map((it) => it.textContent));
 
@@ -14,11 +15,8 @@ async function typeName(page, text) {
 
 const keep = (page) => page.run(() => document.querySelector(".cabinet form").requestSubmit());
 
-const dab = { bowl: "dusk", spot: { bearing: 305, reach: 86 } };
-const allOnDusk = JSON.stringify({ gold: { pot: 0, dabs: Array(108).fill(dab) } });
-
 test("a full shelf of the largest tunings is kept, and the longest link opens in another browser", () =>
-  visit(`localStorage.work ??= ${JSON.stringify(allOnDusk)};`, async (sender) => {
+  visit(oldWork(heap("dusk", 108)), async (sender) => {
     const tones = ["🏻", "🏼", "🏽", "🏾", "🏿"];
     const longest = (i) => `👩${tones[i % 5]}‍❤️‍💋‍👨${tones[Math.floor(i / 5)]}`.repeat(30);
     await sender.click(".open-shelf");
@@ -46,14 +44,8 @@ test("a full shelf of the largest tunings is kept, and the longest link opens in
   }));
 
 test("all the gold goes from one bowl to another by a full shelf, once the first is bare", () => {
-  const onTide = { bowl: "tide", spot: { bearing: 342, reach: 86 } };
-  const tuning = { gold: { pot: 0, dabs: Array(108).fill(onTide) }, rhythm: { dusk: 2, tide: 3, frost: 4, tempo: 24 } };
-  const shelf = Array.from({ length: 12 }, (_, number) => {
-    const kept = JSON.stringify({ name: `N${number}`, tuning, number });
-    return `localStorage["shelf/${number}"] = ${JSON.stringify(kept)};`;
-  });
-
-  return visit(`localStorage.work = ${JSON.stringify(allOnDusk)}; ${shelf.join("")}`, async (page) => {
+  const shelf = Array.from({ length: 12 }, (_, number) => shelved(`N${number}`, heap("tide", 108), number));
+  return visit(oldWork(heap("dusk", 108)) + shelf.join(""), async (page) => {
     const ticks = () => page.run(() => document.querySelectorAll(".ticked").length);
     await page.click(".open-shelf");
     await until("each bare Frost is ticked", async () => (await ticks()) === 12);

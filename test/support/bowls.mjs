@@ -17,13 +17,6 @@ export function assertNear(heard, shown, tolerance, what) {
   assert.ok(Math.abs(heard - shown) <= tolerance, `${what}: heard ${heard}, but shown ${shown}`);
 }
 
-// The script that shelves that many dabs on Dusk's outermost spot, and no other gold.
-export function shelvedHeap(name, count) {
-  const dabs = Array(count).fill({ bowl: "dusk", spot: { bearing: 305, reach: 86 } });
-  const tuning = { gold: { pot: 108 - count, dabs }, rhythm: { dusk: 2, tide: 3, frost: 4, tempo: 24 } };
-  return `localStorage["shelf/${name}"] = '${JSON.stringify({ name, tuning, number: count })}';`;
-}
-
 // A bowl's figures, as they're written under it. An even bowl's low pitch is its high one.
 export async function shown(page, bowl) {
   const pitches = (await page.text(part(bowl, ".pitches"))).match(/[\d.]+/g).map(Number);
@@ -59,17 +52,18 @@ export async function assertSounding(page, sounding) {
   }
 }
 
-// A singing bowl is dimmest when it's quietest, on loudspeakers that report no delay.
-export async function assertInStep(page, bowl) {
+// A singing bowl is dimmest when it's quietest, once the loudspeakers' delay has passed.
+export async function assertInStep(page, bowl, { delay = 0, pulses = 1, settleSeconds = 0 } = {}) {
+  if (settleSeconds > 0) await record(page, settleSeconds);
   const { rate, high } = await shown(page, bowl);
   await watch(page, part(bowl, ".glow"));
-  const quietest = (await listen(page, 60 / rate + 0.4)).left.dips(high);
-  await record(page, 0.1);
+  const quietest = (await listen(page, (pulses * 60) / rate + 0.5)).left.dips(high);
+  await record(page, delay + 0.3);
   const glows = await dimmest(page);
-  assert.ok(quietest.length > 0, `${bowl} wasn't heard to pulse at ${rate}`);
-  for (const heard of quietest) {
+  assert.ok(quietest.length >= pulses, `too few of ${bowl}'s pulses were heard at ${rate}`);
+  for (const heard of quietest.map((time) => time + delay)) {
     const [nearest] = glows.toSorted((a, b) => Math.abs(a - heard) - Math.abs(b - heard));
-    assertNear(heard, nearest, 0.1, `a dip of ${bowl}'s at ${rate}`);
+    assertNear(heard, nearest, 0.1, `a dip of ${bowl}'s at ${rate}, delayed by ${delay}`);
   }
 }
 
