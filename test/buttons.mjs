@@ -2,8 +2,9 @@
 // Tries the buttons and keys that Stet's page tests have no step for, on the built page's bowls.
 import assert from "node:assert/strict";
 import { test } from "node:test";
-import { part, pot } from "./support/bowls.mjs";
+import { pot } from "./support/bowls.mjs";
 import { until, visit } from "./support/chromium.mjs";
+import { part } from "./support/controls.mjs";
 
 const heap = part("Dusk", ".heap");
 
@@ -19,8 +20,8 @@ test("leaving by the mouse's Back button, over a seam, leaves the gold as it was
     assert.equal(await pot(page), 86);
   }));
 
-// What each press adds to the pot, with the brush in hand. A Mac's right click is Ctrl and a click.
-const presses = [
+// What each click adds to the pot, with the brush in hand. A Mac's right click is Ctrl and a click.
+const clicks = [
   [{ button: "middle" }, 0],
   [{ button: "back" }, 0],
   [{ button: "forward" }, 0],
@@ -30,12 +31,12 @@ const presses = [
   [{ button: "right" }, 1],
 ];
 
-for (const [press, change] of presses) {
-  test(`${JSON.stringify(press)} changes the pot by ${change}, and strikes only if it's for the page`, () =>
+for (const [click, change] of clicks) {
+  test(`${JSON.stringify(click)} changes the pot by ${change}, and strikes only if it's for the page`, () =>
     visit("", async (page) => {
       await page.send("Page.resetNavigationHistory");
-      await page.click(part("Tide", ".still-point"), press);
-      await page.click(heap, press);
+      await page.click(part("Tide", ".still-point"), click);
+      await page.click(heap, click);
       assert.equal(await pot(page), 86 + change);
       assert.equal((await page.text(part("Tide", ".caption"))) !== "", change !== 0);
     }));

@@ -3,19 +3,18 @@
 import assert from "node:assert/strict";
 import { test } from "node:test";
 import { setTimeout as sleep } from "node:timers/promises";
-import { button, pot, shown } from "./support/bowls.mjs";
+import { pot, shown } from "./support/bowls.mjs";
 import { until, visit } from "./support/chromium.mjs";
+import { button, closeButton, helpButton, shelfButton } from "./support/controls.mjs";
 import { device } from "./support/ear.mjs";
 import { heap, oldWork, shelved } from "./support/saved.mjs";
-
-const help = "header .row button.ghost";
 
 test("a double click that closes How it works only closes it, and a later click paints", () =>
   visit(device(), async (page) => {
     const outermostSpot = { x: 117, y: 203 };
     await page.resize(1280, 800);
-    for (const place of [() => page.middleOf(".help header button"), () => outermostSpot]) {
-      await page.click(help);
+    for (const place of [() => page.middleOf(closeButton("help")), () => outermostSpot]) {
+      await page.click(helpButton);
       await page.untilStill();
       const point = await place();
       await page.clickAt(point);
@@ -31,27 +30,26 @@ test("a double click that closes How it works only closes it, and a later click 
     assert.deepEqual([(await shown(page, "Dusk")).rate, await pot(page)], [48.5, 85]);
   }));
 
-const press = (page, selector) => page.run((it) => document.querySelector(it).click(), selector);
 const openLink = (page) => page.run(() => (location.hash = "tuning=AwUHDAQAACBAR2lmdA.end"));
-const openShelf = (page) => press(page, ".open-shelf");
+const openShelf = (page) => page.clickByScript(shelfButton);
 
 // `open` opens a dialog, in front of what `prepare` has opened. `close` is its button. One that's
 // `light` closes at a click outside it too.
 const dialogs = {
-  "How it works": { open: (page) => press(page, help), close: ".help header button", light: true },
-  "Compose": { open: (page) => press(page, ".compose"), close: ".composer header button", light: true },
-  "the shelf": { open: openShelf, close: ".cabinet header button", light: true },
-  "an offer": { open: openLink, close: ".offer header button" },
-  "an offer over the shelf": { prepare: openShelf, open: openLink, close: ".offer header button" },
+  "How it works": { open: (page) => page.clickByScript(helpButton), close: closeButton("help"), light: true },
+  "Compose": { open: (page) => page.clickByScript(".compose"), close: closeButton("composer"), light: true },
+  "the shelf": { open: openShelf, close: closeButton("cabinet"), light: true },
+  "an offer": { open: openLink, close: closeButton("offer") },
+  "an offer over the shelf": { prepare: openShelf, open: openLink, close: closeButton("offer") },
   "the shelf over an offer": {
     prepare: openLink,
-    open: (page) => press(page, ".offer .alert button"),
-    close: ".cabinet header button",
+    open: (page) => page.clickByScript(".offer .alert button"),
+    close: closeButton("cabinet"),
     light: true,
   },
   "Remove's question": {
     prepare: openShelf,
-    open: (page) => press(page, button("Remove Heap")),
+    open: (page) => page.clickByScript(button("Remove Heap")),
     close: "dialog:not(.cabinet) button",
   },
 };
@@ -65,7 +63,7 @@ async function tap(page, point) {
 }
 
 // These run in the page. The places are one of each kind that moves gold or sounds a bowl.
-function placesToPress() {
+function placesToClick() {
   const onThePage = ".primary, .tide button:not([aria-label*=still]), .tide .heap, .history button:enabled";
   const targets = document.querySelector("dialog")?.querySelectorAll(".primary, li button") ?? document.querySelectorAll(onThePage);
   return [...targets].map((target) => {
@@ -100,10 +98,10 @@ for (const [name, { prepare, open, close, light }] of Object.entries(dialogs)) {
         await page.untilStill();
       }
 
-      const [before, places] = [await page.run(state), await page.run(placesToPress)];
+      const [before, places] = [await page.run(state), await page.run(placesToClick)];
       assert.ok(places.length > 0);
       const ways = [[click, "click"], [tap, "tap"], ...(light ? [[click, "click outside", outOfTheWay]] : [])];
-      for (const [pressAt, how, placeOfClose] of ways) {
+      for (const [clickOrTap, how, placeOfClose] of ways) {
         // Or this would be taken for more of the last double click.
         await sleep(500);
         for (const { what, ...point } of places) {
@@ -111,7 +109,7 @@ for (const [name, { prepare, open, close, light }] of Object.entries(dialogs)) {
           await until("it's open", () => page.text(close));
           await page.untilStill();
           await page.run(slideOver, close, placeOfClose ?? point);
-          for (const count of [1, 2]) await pressAt(page, point, count);
+          for (const count of [1, 2]) await clickOrTap(page, point, count);
           assert.deepEqual(await page.run(state), before, `a double ${how} reached ${what}`);
         }
       }

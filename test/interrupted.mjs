@@ -3,8 +3,9 @@
 import assert from "node:assert/strict";
 import { test } from "node:test";
 import { setTimeout as sleep } from "node:timers/promises";
-import { assertSounding, button, part, untilAudible } from "./support/bowls.mjs";
+import { assertSounding, untilAudible } from "./support/bowls.mjs";
 import { visit } from "./support/chromium.mjs";
+import { button, part } from "./support/controls.mjs";
 import { device, listen } from "./support/ear.mjs";
 
 // A still point has no pulse, so both the sound and the glow only fade.
@@ -32,7 +33,7 @@ test("a bowl whose sound was taken away for a while comes back as faded as it lo
     const prompt = await loudnessForGlow(page);
     await page.run(() => tapped.suspend());
     await sleep(delay);
-    await page.press("b");
+    await page.pressKey("b");
     assertAlike(await loudnessForGlow(page), prompt);
   }));
 

@@ -2,8 +2,9 @@
 // Plays the built page at random while its sound is kept waiting, and compares glow with sound.
 import { test } from "node:test";
 import { setTimeout as sleep } from "node:timers/promises";
-import { assertInStep, button, untilAudible } from "./support/bowls.mjs";
+import { assertInStep, untilAudible } from "./support/bowls.mjs";
 import { visit } from "./support/chromium.mjs";
+import { button, hushButton, shelfButton, startOverButton, suggestion, undoButton } from "./support/controls.mjs";
 import { delayOf, device } from "./support/ear.mjs";
 import { heap, shelved } from "./support/saved.mjs";
 
@@ -26,17 +27,15 @@ function answerLate() {
 const heaps = { Bare: 0, Slow: 4, Quick: 9, Heap: 108 };
 const shelf = Object.entries(heaps).map(([name, count]) => shelved(name, heap("dusk", count), count));
 
-// The shelf stays open, so this presses the buttons behind it too.
-const press = (page, selector) => page.run((it) => document.querySelector(it)?.click(), selector);
-
+// The shelf stays open, so these are clicked by script. Dusk has no suggestion while it's in time.
 const changes = [
   ...Object.keys(heaps).flatMap((name) => [button(`Bring back ${name}`), `[aria-label^="Bring back ${name}'s Dusk"]`]),
-  ".history button:first-child",
-  ".history button:last-child",
-  ".dusk .advice button",
+  undoButton,
+  startOverButton,
+  suggestion("Dusk"),
   button("Scrape Dusk bare"),
 ];
-const touches = [button("Strike Dusk"), button("Strike a still point of Dusk"), button("Rub Dusk"), "header .row button:nth-child(2)"];
+const touches = [button("Strike Dusk"), button("Strike a still point of Dusk"), button("Rub Dusk"), hushButton];
 
 const hindrances = {
   "the page is busy": async (page, play) => {
@@ -53,18 +52,18 @@ for (const [what, hinder] of Object.entries(hindrances)) {
       const below = dice(26);
       await page.click(button("Rub Dusk"));
       await untilAudible(page);
-      await page.click(".open-shelf");
+      await page.click(shelfButton);
       for (let round = 0; round < 4; round++) {
         await hinder(page, async () => {
           for (let step = 0; step < 8; step++) {
             const choices = below(4) === 0 ? touches : changes;
-            await press(page, choices[below(choices.length)]);
+            await page.clickByScript(choices[below(choices.length)], { optional: true });
             await sleep(below(80));
           }
 
           // It ends up singing, slowly enough to be watched.
-          await press(page, `${button("Rub Dusk")}[aria-pressed=false]`);
-          await press(page, button("Bring back Slow"));
+          await page.clickByScript(`${button("Rub Dusk")}[aria-pressed=false]`, { optional: true });
+          await page.clickByScript(button("Bring back Slow"));
         });
         await assertInStep(page, "Dusk", { settleSeconds: 1 });
       }
@@ -76,7 +75,7 @@ test("a bowl stays in step if the sound stalls while another's touch is waiting 
     await page.click(button("Rub Dusk"));
     await untilAudible(page);
     await page.run(() => (window.isBusy = true));
-    for (const key of ["s", "d"]) await page.press(key);
+    for (const key of ["s", "d"]) await page.pressKey(key);
     await sleep(100);
     await page.stallSound(300);
     await page.run(() => (window.isBusy = false));

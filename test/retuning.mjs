@@ -2,13 +2,11 @@
 // Changes the gold of the built page's singing bowls over and over, and compares glow with sound.
 import assert from "node:assert/strict";
 import { test } from "node:test";
-import { assertInStep, bowls, button, part, shown, untilAudible } from "./support/bowls.mjs";
+import { assertInStep, bowls, shown, untilAudible } from "./support/bowls.mjs";
 import { visit } from "./support/chromium.mjs";
+import { button, closeButton, shelfButton, startOverButton, suggestion, undoButton } from "./support/controls.mjs";
 import { delayOf, device, record } from "./support/ear.mjs";
 import { heap, shelved } from "./support/saved.mjs";
-
-const undo = ".history button:first-child";
-const startOver = ".history button:last-child";
 
 // Only a strike sounds Dusk's highest overtone, though a click would be heard there too.
 const clang = 220 * 8.27;
@@ -19,12 +17,12 @@ test("a singing bowl stays in step, with no click or strike, when a heap is brou
     await page.click(button("Rub Dusk"));
     await untilAudible(page);
     for (let round = 0; round < 10; round++) {
-      await page.click(".open-shelf");
+      await page.click(shelfButton);
       await page.untilStill();
       await page.click(button("Bring back Heap"));
       assert.equal((await shown(page, "Dusk")).rate, 1296);
-      await page.click(".cabinet header button");
-      const { left } = await record(page, 0.3, () => page.click(undo));
+      await page.click(closeButton("cabinet"));
+      const { left } = await record(page, 0.3, () => page.click(undoButton));
       assert.ok(left.loudness(clang) < 1e-5, `Undo was heard, as loud as ${left.loudness(clang)}`);
       assert.equal((await shown(page, "Dusk")).rate, 37.2);
       await assertInStep(page, "Dusk");
@@ -35,13 +33,13 @@ test("three singing bowls stay in step through twenty turns of Start over and Un
   visit(device() + delayOf(0), async (page) => {
     await page.resize(1280, 800);
     await page.click(button("Rain, 4 : 5 : 6"));
-    for (const suggestion of bowls.map((bowl) => part(bowl, ".advice button"))) {
-      while (await page.text(suggestion)) await page.click(suggestion);
+    for (const bowl of bowls) {
+      while (await page.text(suggestion(bowl))) await page.click(suggestion(bowl));
     }
 
     await untilAudible(page);
     for (let turn = 0; turn < 20; turn++) {
-      for (const press of [startOver, undo]) await page.click(press);
+      for (const control of [startOverButton, undoButton]) await page.click(control);
     }
 
     for (const [i, bowl] of bowls.entries()) {

@@ -2,8 +2,9 @@
 // Tries the built page's shelf and links with a real browser's storage, tabs and address bar.
 import assert from "node:assert/strict";
 import { test } from "node:test";
-import { button, pot, shown } from "./support/bowls.mjs";
+import { pot, shown } from "./support/bowls.mjs";
 import { until, visit } from "./support/chromium.mjs";
+import { button, shelfButton } from "./support/controls.mjs";
 import { heap, oldWork, shelved } from "./support/saved.mjs";
 
 const names = (page) => page.run(() => [...document.querySelectorAll(".tuning h3")].map((it) => it.textContent));
@@ -19,7 +20,7 @@ test("a full shelf of the largest tunings is kept, and the longest link opens in
   visit(oldWork(heap("dusk", 108)), async (sender) => {
     const tones = ["🏻", "🏼", "🏽", "🏾", "🏿"];
     const longest = (i) => `👩${tones[i % 5]}‍❤️‍💋‍👨${tones[Math.floor(i / 5)]}`.repeat(30);
-    await sender.click(".open-shelf");
+    await sender.click(shelfButton);
     for (let i = 0; i < 12; i++) {
       await typeName(sender, longest(i));
       await keep(sender);
@@ -47,9 +48,9 @@ test("all the gold goes from one bowl to another by a full shelf, once the first
   const shelf = Array.from({ length: 12 }, (_, number) => shelved(`N${number}`, heap("tide", 108), number));
   return visit(oldWork(heap("dusk", 108)) + shelf.join(""), async (page) => {
     const ticks = () => page.run(() => document.querySelectorAll(".ticked").length);
-    await page.click(".open-shelf");
+    await page.click(shelfButton);
     await until("each bare Frost is ticked", async () => (await ticks()) === 12);
-    await page.run(() => Promise.all(document.querySelector(".cabinet").getAnimations().map((it) => it.finished)));
+    await page.untilStill();
     await page.click(button("Bring back N0's Tide"));
     await until("it's refused", async () => /Scrape 108 dabs/.test(await page.text(".toasts")));
     assert.equal((await shown(page, "Dusk")).rate, 1296);
@@ -65,9 +66,9 @@ test("all the gold goes from one bowl to another by a full shelf, once the first
 
 test("two tabs that keep at the same instant lose nothing", () =>
   visit("", async (first) => {
-    await first.click(".open-shelf");
+    await first.click(shelfButton);
     const second = await first.openTab();
-    await second.click(".open-shelf");
+    await second.click(shelfButton);
     const kept = [];
     for (let round = 0; round < 6; round++) {
       await typeName(first, `A${round}`);

@@ -2,8 +2,9 @@
 // Moves the built page's bowls under a pointer that's held still.
 import assert from "node:assert/strict";
 import { test } from "node:test";
-import { button, part, pot } from "./support/bowls.mjs";
+import { pot } from "./support/bowls.mjs";
 import { until, visit } from "./support/chromium.mjs";
+import { button, part } from "./support/controls.mjs";
 
 // The heap on Dusk's near side, which has a line of empty spots above it.
 const lowHeap = part("Dusk", `.heap[cx="-43.5"]`);

@@ -1,8 +1,9 @@
 #!/usr/bin/env node
 // Strikes the built page's bowls, and listens to what reaches the loudspeakers.
 import { test } from "node:test";
-import { assertOnePitch, assertSounding, bowls, button, hush, shown, untilAudible } from "./support/bowls.mjs";
+import { assertOnePitch, assertSounding, bowls, hush, shown, untilAudible } from "./support/bowls.mjs";
 import { visit } from "./support/chromium.mjs";
+import { button } from "./support/controls.mjs";
 import { device } from "./support/ear.mjs";
 
 test("each bowl is heard alone, on both sides, pulsing at the rate that it shows", () =>

@@ -3,8 +3,9 @@
 import assert from "node:assert/strict";
 import { test } from "node:test";
 import { setTimeout as sleep } from "node:timers/promises";
-import { assertInStep, assertNear, button, hush, part, shown, untilAudible } from "./support/bowls.mjs";
+import { assertInStep, assertNear, hush, shown, untilAudible } from "./support/bowls.mjs";
 import { visit } from "./support/chromium.mjs";
+import { button, part } from "./support/controls.mjs";
 import { delayOf, device, record } from "./support/ear.mjs";
 import { dimmest, watch } from "./support/eye.mjs";
 import { heap, oldWork } from "./support/saved.mjs";
@@ -68,6 +69,6 @@ test("a singing bowl's glow stays with a sound that has stalled, or been taken a
     await assertInStep(page, "Dusk", twoPulses);
     await page.run(() => tapped.suspend());
     await sleep(1800);
-    await page.press("b");
+    await page.pressKey("b");
     await assertInStep(page, "Dusk", twoPulses);
   }));

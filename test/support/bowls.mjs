@@ -1,6 +1,7 @@
 // Compares what's heard with what the page shows.
 import assert from "node:assert/strict";
 import { until } from "./chromium.mjs";
+import { part } from "./controls.mjs";
 import { listen, record } from "./ear.mjs";
 import { dimmest, watch } from "./eye.mjs";
 
@@ -9,8 +10,6 @@ export const bowls = ["Dusk", "Tide", "Frost"];
 const audible = 0.01;
 const inaudible = 0.001;
 
-export const button = (label) => `button[aria-label="${label}"]`;
-export const part = (bowl, selector) => `section[aria-label="${bowl}"] ${selector}`;
 export const pot = async (page) => Number(await page.text(".count strong"));
 
 export function assertNear(heard, shown, tolerance, what) {
@@ -78,7 +77,7 @@ export async function assertOnePitch(page, bowl, hertz) {
 }
 
 export async function hush(page) {
-  await page.press("h");
+  await page.pressKey("h");
   await until("the bowls are silent", async () => {
     const { left, right } = await record(page, 0.1);
     return left.peak() === 0 && right.peak() === 0;

@@ -136,6 +136,17 @@ class Page {
     }
   }
 
+  // This uses no pointer, so it also reaches a control that's behind a dialog. It fails if there's
+  // no such control, unless that's `optional`.
+  async clickByScript(selector, { optional = false } = {}) {
+    const isThere = await this.run((it) => {
+      const control = document.querySelector(it);
+      control?.click();
+      return control !== null;
+    }, selector);
+    if (!isThere && !optional) throw new Error(`there's no ${selector} to click`);
+  }
+
   // Holds the button down through `meanwhile`, and trembles by a pixel before letting go.
   async hold(selector, meanwhile) {
     const { x, y } = await this.middleOf(selector);
@@ -159,7 +170,7 @@ class Page {
     process.kill(id, "SIGCONT");
   }
 
-  async press(letter) {
+  async pressKey(letter) {
     const capital = letter.toUpperCase();
     const key = { key: letter, code: `Key${capital}`, windowsVirtualKeyCode: capital.charCodeAt(0) };
     for (const type of ["keyDown", "keyUp"]) await this.send("Input.dispatchKeyEvent", { type, ...key });

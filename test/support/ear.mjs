@@ -89,7 +89,7 @@ class Channel {
   }
 
   // The strength and phase, step by step, of whatever sounds within a few hertz of a note.
-  follow(note) {
+  trace(note) {
     const size = Math.round(windowSeconds * this.sampleRate);
     const steps = [];
     for (let from = 0; from + size <= this.samples.length; from += stepSeconds * this.sampleRate) {
@@ -107,12 +107,12 @@ class Channel {
   }
 
   loudness(note) {
-    return Math.max(...this.follow(note).map((step) => step.strength));
+    return Math.max(...this.trace(note).map((step) => step.strength));
   }
 
   // The exact pitch of a single tone near a note, by how fast its phase drifts from that note's.
   pitch(note) {
-    const steps = this.follow(note);
+    const steps = this.trace(note);
     const turns = steps.slice(1).map((step, i) => (step.phase - steps[i].phase) / (2 * Math.PI));
     const drift = turns.reduce((sum, turn) => sum + turn - Math.round(turn), 0);
     return note + drift / (turns.length * stepSeconds);
@@ -120,7 +120,7 @@ class Channel {
 
   // The times at which a note has fallen to its quietest, and then rises again.
   dips(note) {
-    const strengths = this.follow(note).map((step) => step.strength);
+    const strengths = this.trace(note).map((step) => step.strength);
     const noticeable = 0.01 * Math.max(...strengths);
     const dips = [];
     let isFalling = false;
