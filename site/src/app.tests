@@ -1,5 +1,5 @@
 import test_tabs { css, open_tab }
-import ./helpers { bottom, compose, pot }
+import ./helpers { bottom, captions, compose, pot, rates, targets }
 
 with test_tabs
 
@@ -44,4 +44,35 @@ test "nothing that a visitor does at random breaks the page" {
   tab.run_random_steps(40)
   tab.reload()
   expect 0 <= pot(tab) <= 108
+}
+
+test "README.md's first tuning goes as it's shown" {
+  set_time_limit(120s)
+  tab = open_tab("/")
+  expect rates(tab) == ["37.2", "18.0", "21.0"]
+    and targets(tab) == ["48", "72", "96"]
+    and pot(tab) == 86
+  tab.click("Strike Dusk")
+  expect captions(tab) == ["Two pitches, beating"]
+  tab.click("Strike a still point of Dusk")
+  expect captions(tab) == ["A still point: one pitch, no pulse"]
+  for (bowl, figures, dabs) in [
+    (Bowl.dusk, "48.1", 85),
+    (:tide, "29.9 41.9 53.9 65.9 72.2", 80),
+    (:frost, "32.4 44.2 56.0 67.9 79.9 91.8 95.8", 73),
+  ] {
+    for rate in figures.words() {
+      tab.click("Paint the suggested dab → {rate}")
+      expect rates(tab)[Int(bowl)] == rate
+    }
+
+    expect tab.texts(css(".{bowl.name} .advice")) == ["In time"] and pot(tab) == dabs
+  }
+
+  expect captions(tab) == ["Singing", "Singing", "Singing"]
+  expect tab.is_visible("The bowls have fallen into rhythm: Lilt, 2 : 3 : 4. You've found 1 of 6.")
+  for step in ["Hush", "Shelf"] { tab.click(step) }
+  tab.type("Name", "Mine")
+  tab.click("Keep")
+  expect tab.is_visible("1 of 12 kept")
 }
